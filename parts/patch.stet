@@ -1,0 +1,78 @@
+part of patchdraw
+
+// How a buffer is laid out, and which part of it may be drawn on. It doesn't hold the pixels, and
+// is cheap to make and to copy.
+pub type Patch {
+  // The pixels that may be drawn on. They're all in the frame.
+  pub readonly area: Rect,
+
+  // The pixels that the buffer holds, row by row from the top left.
+  pub readonly frame: Rect,
+
+  // How many items of the buffer there are from one row's start to the next's.
+  pub readonly stride: Int,
+}
+  claim 1 <= @stride <= max_stride, @frame.right - @frame.left <= @stride
+  claim -max_coordinate <= @frame.left <= @area.left <= @area.right <= @frame.right
+  claim -max_coordinate <= @frame.top <= @area.top <= @area.bottom <= @frame.bottom
+  claim @frame.right <= max_coordinate + 1, @frame.bottom <= max_coordinate + 1
+
+// Returns the patch that covers a whole buffer. The frame says which pixels the buffer holds, so it
+// can be the screen or a tile from anywhere in the plane. Give a stride if the rows are padded.
+pub fn Patch.new(frame: Rect, stride: Int? = none) -> Patch fails OutOfRange {
+  left = coordinate(frame.left)
+  top = coordinate(frame.top)
+  right = far_edge(frame.right)
+  bottom = far_edge(frame.bottom)
+  area = Rect(left, top, max(left, right), max(top, bottom))
+
+  width = area.right - left
+  row_size = stride else width
+  if not (width <= row_size <= max_stride) { fail :stride(row_size) }
+
+  // Only a frame with no pixels can ask for a stride of 0.
+  Patch { area, frame: area, stride: max(row_size, 1) }
+}
+
+// A right or bottom edge is one past its last pixel, so it may be one past the last coordinate.
+fn far_edge(n: Int) -> Int fails OutOfRange {
+  if n == max_coordinate + 1 { n } else { coordinate(n) }
+}
+
+// Returns the part of this patch that's inside `rect`, which may be nothing.
+pub fn Patch.clip(self, rect: Rect) -> Patch {
+  claim every x: Int, y: Int {
+    result.area.has(x, y) == (@area.has(x, y) and rect.has(x, y))
+  }
+
+  claim result.frame == @frame, result.stride == @stride
+
+  shared = @area.intersection(rect)
+  nothing = Rect(@area.left, @area.top, @area.left, @area.top)
+  Patch { ..self, area: if shared.is_empty() { nothing } else { shared } }
+}
+
+// Returns the least size of a buffer for this frame. Its last row needs no padding.
+pub fn Patch.buffer_size(self) -> Int {
+  if @frame.is_empty() { 0 } else { @index_of(@frame.right - 1, @frame.bottom - 1) + 1 }
+}
+
+// Returns where a pixel of the frame is in the buffer.
+pub fn Patch.index_of(self, x: Int, y: Int) -> Int {
+  require @frame.has(x, y)
+
+  (y - @frame.top) * @stride + (x - @frame.left)
+}
+
+// Paints the whole patch, as to clear it before a redraw.
+pub fn Patch.fill(self, edit pixels: [Color], color: Color) {
+  require pixels.size >= @buffer_size()
+  claim never allocates
+
+  if @area.is_empty() { return }
+  width = @area.right - @area.left
+  for y in @area.top..@area.bottom {
+    start = @index_of(@area.left, y)
+    pixels[start..start + width].fill(color)
+  }
+}
