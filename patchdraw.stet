@@ -3,7 +3,7 @@
 
 pub module
 
-part parts/rect, parts/patch
+part parts/rect, parts/patch, parts/view, parts/line
 
 // A line's error term multiplies its width by its height. At this limit that's 4 * 10^18, which
 // fits in an Int.

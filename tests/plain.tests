@@ -1,0 +1,71 @@
+// The slow way: these versions know nothing of patches, and share no code with the package.
+import patchdraw { Color, Line, Patch, Rect }
+import ./pictures { blank, ink }
+
+// Returns every pixel of a line, by the textbook's Bresenham loop from one end to the other.
+pub fn whole_line(line: Line) -> List<(Int, Int)> {
+  var x: Int = line.x0, y: Int = line.y0
+  (width, height) = ((line.x1 - x).abs(), (line.y1 - y).abs())
+  (x_step, y_step) = ((line.x1 - x).sign(), (line.y1 - y).sign())
+  (long, short) = (max(width, height), min(width, height))
+  is_steep = height > width
+  steps_on_tie = if is_steep { x_step > 0 } else { y_step > 0 }
+
+  var points = List<(Int, Int)>(), error = 2 * short - long
+  for _ in 0..=long {
+    points.push((x, y))
+    if is_steep { y += y_step } else { x += x_step }
+    if error > 0 or (error == 0 and steps_on_tie) {
+      if is_steep { x += x_step } else { y += y_step }
+      error -= 2 * long
+    }
+
+    error += 2 * short
+  }
+
+  points
+}
+
+// Says whether one pixel is on a line, for a line that's too long to step along.
+pub fn is_on_line(line: Line, x: Int, y: Int) -> Bool {
+  (width, height) = (line.x1 - line.x0, line.y1 - line.y0)
+  if height.abs() > width.abs() {
+    min(line.y0, line.y1) <= y <= max(line.y0, line.y1)
+      and x == line.x0 + rounded(i128(y - line.y0) * width, height)
+  } else {
+    min(line.x0, line.x1) <= x <= max(line.x0, line.x1)
+      and y == line.y0 + if width == 0 { 0 } else { rounded(i128(x - line.x0) * height, width) }
+  }
+}
+
+// Returns the whole number that's nearest to a fraction, or the larger of two.
+fn rounded(top: i128, bottom: i128) -> Int { Int((2 * top + bottom).floor_div(2 * bottom)) }
+
+// Returns what a blank buffer should hold once those of the points that are in `clip` are inked.
+pub fn inked(screen: Patch, clip: Rect, points: [(Int, Int)]) -> List<Color> {
+  var pixels = blank(screen)
+  for (x, y) in points {
+    if clip.has(x, y) and screen.frame.has(x, y) {
+      pixels[(y - screen.frame.top) * screen.stride + x - screen.frame.left] = ink
+    }
+  }
+
+  pixels
+}
+
+pub fn points_in(rect: Rect) -> List<(Int, Int)> {
+  var points = List<(Int, Int)>()
+  for y in rect.top..rect.bottom {
+    for x in rect.left..rect.right { points.push((x, y)) }
+  }
+
+  points
+}
+
+// Returns every rectangle inside this one that isn't empty.
+pub fn rects_in(rect: Rect) -> List<Rect> {
+  points_in(rect).flat_map(((left, top)) => {
+    points_in(Rect(left, top, rect.right, rect.bottom))
+      .map(((x, y)) => Rect(left, top, x + 1, y + 1))
+  })
+}
