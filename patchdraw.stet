@@ -3,30 +3,38 @@
 
 pub module
 
-part parts/rect, parts/patch, parts/view, parts/line
+part parts/rect, parts/patch, parts/view, parts/line, parts/ellipse
 
 // A line's error term multiplies its width by its height. At this limit that's 4 * 10^18, which
 // fits in an Int.
 pub const max_coordinate = 1_000_000_000
 
+// An ellipse's error term grows with the cube of its radius. At this limit it stays within about
+// 10^18, so the drawing loop needs nothing wider than an Int.
+pub const max_radius = 500_000
+
 // The width of the widest frame.
 pub const max_stride = 2 * max_coordinate + 1
 
 pub type Coordinate = Int where -max_coordinate <= it <= max_coordinate
+pub type Radius = Int where 0 <= it <= max_radius
 
 // A pixel. It's only ever stored, so its channels can be in any order.
 pub type Color = u32
 
 // Each case has the number that was refused.
-pub type OutOfRange = coordinate(Int) | stride(Int)
+pub type OutOfRange = coordinate(Int) | radius(Int) | stride(Int)
 
 OutOfRange is Shown {
   fn text(self) -> Text {
     match self {
       :coordinate(n) => "the coordinate {n} is more than {max_coordinate} from 0"
+      :radius(n) => "the radius {n} isn't between 0 and {max_radius}"
       :stride(n) => "the stride {n} isn't between the frame's width and {max_stride}"
     }
   }
 }
 
 fn coordinate(n: Int) -> Coordinate fails OutOfRange { Coordinate.of(n) else fail :coordinate(n) }
+
+fn radius(n: Int) -> Radius fails OutOfRange { Radius.of(n) else fail :radius(n) }

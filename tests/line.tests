@@ -10,7 +10,7 @@ fn drawn(patch: Patch, line: Line) -> List<Color> {
 }
 
 fn picture_of(line: Line) -> Text {
-  screen = Patch(line.bounds()) catch e { panic("{e}") }
+  screen = Patch(line.bounds())
   picture(drawn(screen, line), screen.stride)
 }
 

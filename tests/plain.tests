@@ -1,5 +1,5 @@
 // The slow way: these versions know nothing of patches, and share no code with the package.
-import patchdraw { Color, Line, Patch, Rect }
+import patchdraw { Color, Ellipse, Line, Patch, Rect }
 import ./pictures { blank, ink }
 
 // Returns every pixel of a line, by the textbook's Bresenham loop from one end to the other.
@@ -40,6 +40,50 @@ pub fn is_on_line(line: Line, x: Int, y: Int) -> Bool {
 
 // Returns the whole number that's nearest to a fraction, or the larger of two.
 fn rounded(top: i128, bottom: i128) -> Int { Int((2 * top + bottom).floor_div(2 * bottom)) }
+
+// Returns every pixel of an ellipse, some of them twice: the nearest to the curve in each column
+// and in each row.
+pub fn whole_ellipse(ellipse: Ellipse) -> List<(Int, Int)> {
+  (a, b) = (ellipse.x_radius, ellipse.y_radius)
+  var points = List<(Int, Int)>()
+  for side in [-1, 1] {
+    for x in -a..=a {
+      points.push((ellipse.x + x, ellipse.y + side * nearest_height(a, b, x)))
+    }
+
+    for y in -b..=b {
+      points.push((ellipse.x + side * nearest_height(b, a, y), ellipse.y + y))
+    }
+  }
+
+  points
+}
+
+// Says whether one pixel is on an ellipse, for an ellipse that's too large to list.
+pub fn is_on_ellipse(ellipse: Ellipse, x: Int, y: Int) -> Bool {
+  (a, b) = (ellipse.x_radius, ellipse.y_radius)
+  (across, down) = ((x - ellipse.x).abs(), (y - ellipse.y).abs())
+  across <= a
+    and down <= b
+    and (down == nearest_height(a, b, across) or across == nearest_height(b, a, down))
+}
+
+// Returns b * sqrt(1 - x^2 / a^2) to the nearest whole number, by bisection.
+pub fn nearest_height(a: Int, b: Int, x: Int) -> Int {
+  var low = 0, high = b
+  while low < high {
+    y = (low + high) / 2
+
+    // This asks whether the curve is higher than y + 1/2.
+    if i128(a * a) * ((2 * y + 1) * (2 * y + 1)) < i128(4 * b * b) * (a * a - x * x) {
+      low = y + 1
+    } else {
+      high = y
+    }
+  }
+
+  low
+}
 
 // Returns what a blank buffer should hold once those of the points that are in `clip` are inked.
 pub fn inked(screen: Patch, clip: Rect, points: [(Int, Int)]) -> List<Color> {

@@ -1,0 +1,149 @@
+import patchdraw { Color, Coordinate, Ellipse, Patch, Radius, Rect, max_coordinate, max_radius }
+import random
+import ./pictures { Extent, Small, SmallRect, blank, frame_around, ink, picture }
+import ./plain { inked, is_on_ellipse, nearest_height, points_in, rects_in, whole_ellipse }
+
+fn drawn(patch: Patch, ellipse: Ellipse) -> List<Color> {
+  var pixels = blank(patch)
+  patch.draw_ellipse(edit pixels, ellipse, ink)
+  pixels
+}
+
+fn picture_of(x_radius: Int, y_radius: Int) -> Text {
+  ellipse = Ellipse(7, -3, x_radius, y_radius)
+  screen = Patch(ellipse.bounds())
+  picture(drawn(screen, ellipse), screen.stride)
+}
+
+test "an ellipse has the pixel nearest to it in each column and each row" {
+  expect picture_of(5, 3) == """
+    ...#####...
+    .##.....##.
+    #.........#
+    #.........#
+    #.........#
+    .##.....##.
+    ...#####...
+    """
+}
+
+test "a thin ellipse reaches its tips" {
+  expect picture_of(10, 1) == """
+    ..#################..
+    ##.................##
+    ..#################..
+    """
+}
+
+test "a flattened ellipse is a line or a single pixel" {
+  expect picture_of(2, 0) == "#####"
+  expect picture_of(0, 1) == "#\n#\n#"
+  expect picture_of(0, 0) == "#"
+}
+
+test "every small ellipse matches the whole ellipse in every patch" {
+  screen = Patch(Rect(-2, -2, 6, 6), stride: 9)
+  ellipse = Ellipse(0, 0, each(0..=6), each(0..=6))
+  points = whole_ellipse(ellipse)
+  for clip in rects_in(screen.frame) {
+    expect drawn(screen.clip(clip), ellipse) == inked(screen, clip, points)
+  }
+}
+
+test "any patch matches the whole ellipse" (
+  centre: (Small, Small),
+  radii: (Extent, Extent),
+  clip: SmallRect,
+) {
+  screen = Patch(Rect(-30, -25, 30, 35), stride: 64)
+  ellipse = Ellipse(centre.0, centre.1, radii.0, radii.1)
+  expect drawn(screen.clip(clip.rect()), ellipse)
+    == inked(screen, clip.rect(), whole_ellipse(ellipse))
+}
+
+test "tiles join without a seam" {
+  radii = [1, 2, 4, 11, 24, 37]
+  ellipse = Ellipse(3, -2, each(radii), each(radii))
+  screen = Patch(Rect(-42, -42, 42, 42))
+  size = each(1, 3, 7)
+  var pixels = blank(screen)
+  for top in -42..42 by size {
+    for left in -42..42 by size {
+      screen.clip(Rect(left, top, left + size, top + size)).draw_ellipse(edit pixels, ellipse, ink)
+    }
+  }
+
+  expect pixels == inked(screen, screen.frame, whole_ellipse(ellipse))
+}
+
+// Returns the pixels that can be reached from one, by steps to a neighbour that isn't a wall.
+fn flood(
+  frame: Rect,
+  start: (Int, Int),
+  corners: Bool,
+  is_wall: fn(Int, Int) -> Bool,
+) -> Set<(Int, Int)> {
+  var seen = Set.of([start]), waiting: List<(Int, Int)> = [start]
+  while waiting.pop() is some((x, y)) {
+    for (column, row) in points_in(Rect(x - 1, y - 1, x + 2, y + 2).intersection(frame)) {
+      is_neighbour = corners or column == x or row == y
+      if is_neighbour and not is_wall(column, row) and not seen.has((column, row)) {
+        seen.add((column, row))
+        waiting.push((column, row))
+      }
+    }
+  }
+
+  seen
+}
+
+// This doesn't use the rule for choosing pixels, so it would catch a fault in the rule itself.
+test "an outline is one piece that joins its four tips, and paint can't leak out of it" {
+  radii = [0, 1, 2, 3, 4, 7, 18, 40]
+  (a, b) = (each(radii), each(radii))
+  screen = Patch(Rect(-a - 1, -b - 1, a + 2, b + 2))
+  pixels = drawn(screen, Ellipse(0, 0, a, b))
+  piece = flood(screen.frame, (a, 0), true, (x, y) => pixels[screen.index_of(x, y)] != ink)
+  expect piece.size == pixels.count(pixel => pixel == ink)
+  expect [(-a, 0), (0, b), (0, -b)].all(tip => piece.has(tip))
+  expect not flood(screen.frame, (a + 1, 0), false, (x, y) => piece.has((x, y))).has((0, 0))
+}
+
+// Checks tiles at an ellipse's tips, and at places between them in one quarter.
+fn check_tiles_around(ellipse: Ellipse, x_side: Int, y_side: Int) {
+  (a, b) = (ellipse.x_radius, ellipse.y_radius)
+  for share in [0, 500, 707, 866, 1000] {
+    (u, v) = (a * share / 1000, b * share / 1000)
+    for (across, down) in [(u, nearest_height(a, b, u)), (nearest_height(b, a, v), v)] {
+      (x, y) = (ellipse.x + x_side * across, ellipse.y + y_side * down)
+      if Coordinate.of(x) is none or Coordinate.of(y) is none { continue }
+      tile = Patch(frame_around(x, y))
+      points = points_in(tile.frame).filter(((column, row)) => is_on_ellipse(ellipse, column, row))
+      expect not points.is_empty()
+      expect drawn(tile, ellipse) == inked(tile, tile.frame, points)
+    }
+  }
+}
+
+test "a tile of a huge ellipse is exact" (seed: u64, x: Coordinate, y: Coordinate) {
+  var rng = random.new(seed)
+  radii: List<Radius> = List.filled_by(2, _ => rng.below((max_radius >> rng.below(16)) + 1))
+  check_tiles_around(Ellipse(x, y, radii[0], radii[1]), 2 * rng.below(2) - 1, 2 * rng.below(2) - 1)
+}
+
+test "a tile of the largest and thinnest ellipses is exact, at the range's corners" {
+  radii = [0, 1, 2, 707, max_radius - 1, max_radius]
+  (x_side, y_side) = (each(-1, 1), each(-1, 1))
+  ellipse = Ellipse(-x_side * max_coordinate, -y_side * max_coordinate, each(radii), each(radii))
+  check_tiles_around(ellipse, x_side, y_side)
+}
+
+test "a centre or a radius that's out of range is refused" {
+  far = each(max_coordinate + 1, -max_coordinate - 1, Int.min_value())
+  expect Ellipse(far, 0, 1, 1) fails :coordinate(_)
+  expect Ellipse(0, far, 1, 1) fails :coordinate(_)
+
+  bad = each(-1, max_radius + 1, Int.max_value())
+  expect Ellipse(0, 0, bad, 1) fails :radius(_)
+  expect Ellipse(0, 0, 1, bad) fails :radius(_)
+}
