@@ -4,6 +4,7 @@
 pub module
 
 part parts/rect, parts/patch, parts/view, parts/line, parts/ellipse
+part lemmas/layout
 
 // A line's error term multiplies its width by its height. At this limit that's 4 * 10^18, which
 // fits in an Int.
@@ -34,6 +35,8 @@ OutOfRange is Shown {
     }
   }
 }
+
+spec fn is_coordinate(n: Int) -> Bool { -max_coordinate <= n <= max_coordinate }
 
 fn coordinate(n: Int) -> Coordinate fails OutOfRange { Coordinate.of(n) else fail :coordinate(n) }
 

@@ -20,6 +20,14 @@ pub type Patch {
 // Returns the patch that covers a whole buffer. The frame says which pixels the buffer holds, so it
 // can be the screen or a tile from anywhere in the plane. Give a stride if the rows are padded.
 pub fn Patch.new(frame: Rect, stride: Int? = none) -> Patch fails OutOfRange {
+  spec columns = max(frame.right - frame.left, 0)
+  spec asked = if stride is some(n) { n } else { columns }
+  claim succeeds == (is_frame(frame) and columns <= asked <= max_stride)
+  claim if succeeds and frame.is_empty() { result.area.is_empty() }
+  claim if succeeds and not frame.is_empty() {
+    result.frame == frame and result.area == frame and result.stride == asked
+  }
+
   left = coordinate(frame.left)
   top = coordinate(frame.top)
   right = far_edge(frame.right)
@@ -32,6 +40,13 @@ pub fn Patch.new(frame: Rect, stride: Int? = none) -> Patch fails OutOfRange {
 
   // Only a frame with no pixels can ask for a stride of 0.
   Patch { area, frame: area, stride: max(row_size, 1) }
+}
+
+spec fn is_frame(rect: Rect) -> Bool {
+  is_coordinate(rect.left)
+    and is_coordinate(rect.top)
+    and -max_coordinate <= rect.right <= max_coordinate + 1
+    and -max_coordinate <= rect.bottom <= max_coordinate + 1
 }
 
 // A right or bottom edge is one past its last pixel, so it may be one past the last coordinate.
@@ -60,18 +75,45 @@ pub fn Patch.buffer_size(self) -> Int {
 // Returns where a pixel of the frame is in the buffer.
 pub fn Patch.index_of(self, x: Int, y: Int) -> Int {
   require @frame.has(x, y)
+  claim result == @index_for(x, y)
 
   (y - @frame.top) * @stride + (x - @frame.left)
 }
+
+pub spec fn Patch.index_for(self, x: Int, y: Int) -> Int {
+  (y - @frame.top) * @stride + (x - @frame.left)
+}
+
+// The pixel that an item of the buffer stands for. Padding is to the right of the frame, and any
+// spare items at the end are to the right of it or below it.
+pub spec fn Patch.x_at(self, index: Int) -> Int {
+  opaque
+  @frame.left + index % @stride
+}
+
+pub spec fn Patch.y_at(self, index: Int) -> Int {
+  opaque
+  @frame.top + index / @stride
+}
+
+pub spec fn Patch.covers(self, index: Int) -> Bool { @area.holds(@x_at(index), @y_at(index)) }
 
 // Paints the whole patch, as to clear it before a redraw.
 pub fn Patch.fill(self, edit pixels: [Color], color: Color) {
   require pixels.size >= @buffer_size()
   claim never allocates
+  claim every i in 0..pixels.size {
+    pixels[i] == if @covers(i) { color } else { (old pixels)[i] }
+  }
 
   if @area.is_empty() { return }
   width = @area.right - @area.left
   for y in @area.top..@area.bottom {
+    invariant every i in 0..pixels.size {
+      pixels[i] == if @covers(i) and @y_at(i) < y { color } else { (old pixels)[i] }
+    }
+
+    proof row_is_a_run(self, y)
     start = @index_of(@area.left, y)
     pixels[start..start + width].fill(color)
   }

@@ -10,6 +10,9 @@ pub fn Rect.new(left: Int, top: Int, right: Int, bottom: Int) -> Rect {
 
 pub fn Rect.has(self, x: Int, y: Int) -> Bool { @left <= x < @right and @top <= y < @bottom }
 
+// The same for claims, whose numbers may not fit in an Int.
+pub spec fn Rect.holds(self, x: Int, y: Int) -> Bool { @left <= x < @right and @top <= y < @bottom }
+
 pub fn Rect.is_empty(self) -> Bool { @right <= @left or @bottom <= @top }
 
 pub fn Rect.intersection(self, other: Rect) -> Rect {

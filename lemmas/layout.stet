@@ -1,0 +1,52 @@
+// How the items of a buffer correspond to pixels.
+part of patchdraw
+
+proof fn index_round_trip(patch: Patch, index: Int) {
+  require index >= 0
+  claim patch.index_for(patch.x_at(index), patch.y_at(index)) == index
+}
+
+// Each pixel of the frame is at one place in the buffer, and no other.
+proof fn pixel_has_one_place(patch: Patch, x: Int, y: Int) {
+  require patch.frame.holds(x, y)
+
+  spec index = patch.index_for(x, y)
+  claim 0 <= index < patch.buffer_size()
+  claim patch.x_at(index) == x and patch.y_at(index) == y
+  claim every i: Int {
+    if i >= 0 and patch.x_at(i) == x and patch.y_at(i) == y { i == index }
+  }
+
+  index_splits(y - patch.frame.top, x - patch.frame.left, patch.stride)
+  mul_monotonic(y - patch.frame.top, patch.frame.bottom - 1 - patch.frame.top, patch.stride)
+  prove every i: Int {
+    if i >= 0 and patch.x_at(i) == x and patch.y_at(i) == y { i == index }
+  } by {
+    index_round_trip(patch, i)
+  }
+}
+
+proof fn row_is_a_run(patch: Patch, y: Int) {
+  require patch.area.holds(patch.area.left, y)
+
+  spec start = patch.index_for(patch.area.left, y)
+  spec end = start + patch.area.right - patch.area.left
+  claim 0 <= start, end <= patch.buffer_size()
+  claim every i: Int {
+    if i >= 0 and patch.covers(i) and patch.y_at(i) == y { start <= i < end }
+  }
+
+  claim every i in start..end { patch.covers(i) and patch.y_at(i) == y }
+
+  pixel_has_one_place(patch, patch.area.left, y)
+  pixel_has_one_place(patch, patch.area.right - 1, y)
+  prove every i: Int {
+    if i >= 0 and patch.covers(i) and patch.y_at(i) == y { start <= i < end }
+  } by {
+    pixel_has_one_place(patch, patch.x_at(i), y)
+  }
+
+  prove every i in start..end { patch.covers(i) and patch.y_at(i) == y } by {
+    pixel_has_one_place(patch, patch.area.left + i - start, y)
+  }
+}
