@@ -50,3 +50,32 @@ proof fn row_is_a_run(patch: Patch, y: Int) {
     pixel_has_one_place(patch, patch.area.left + i - start, y)
   }
 }
+
+proof fn same_layout(patch: Patch, other: Patch) {
+  require patch.frame == other.frame, patch.stride == other.stride
+  claim every i: Int { patch.x_at(i) == other.x_at(i) }
+  claim every i: Int { patch.y_at(i) == other.y_at(i) }
+  claim patch.buffer_size() == other.buffer_size()
+}
+
+proof fn view_has_one_place(patch: Patch, view: View, u: Int, v: Int) {
+  require patch.shows(view, u, v)
+
+  spec index = patch.place(view, u, v)
+  claim 0 <= index < patch.buffer_size()
+  claim patch.covers(index), patch.u_at(view, index) == u, patch.v_at(view, index) == v
+  claim every i: Int {
+    if i >= 0 and patch.u_at(view, i) == u and patch.v_at(view, i) == v { i == index }
+  }
+
+  pixel_has_one_place(patch, view.x_of(u, v), view.y_of(u, v))
+}
+
+proof fn places_are_steps_apart(patch: Patch, view: View, u: Int, v: Int) {
+  spec u_step = patch.place(view, 1, 0) - patch.place(view, 0, 0)
+  spec v_step = patch.place(view, 0, 1) - patch.place(view, 0, 0)
+  claim patch.place(view, u + 1, v) == patch.place(view, u, v) + u_step
+  claim patch.place(view, u + 1, v + 1) == patch.place(view, u, v) + u_step + v_step
+  claim patch.place(view, u + 1, v - 1) == patch.place(view, u, v) + u_step - v_step
+  claim patch.place(view, u, v - 1) == patch.place(view, u, v) - v_step
+}
