@@ -4,7 +4,7 @@
 pub module
 
 part parts/rect, parts/patch, parts/view, parts/line, parts/ellipse
-part lemmas/layout, lemmas/slope
+part lemmas/layout, lemmas/slope, lemmas/arc
 
 // A line's error term multiplies its width by its height. At this limit that's 4 * 10^18, which
 // fits in an Int.

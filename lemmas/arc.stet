@@ -1,0 +1,153 @@
+// Why an Arc's error term picks an ellipse's pixels.
+part of patchdraw
+
+// The error term grows with the distance from each axis.
+proof fn error_grows(arc: Arc, p: Int, q: Int, far_p: Int, far_q: Int) {
+  claim if p * p <= far_p * far_p and q * q <= far_q * far_q {
+    arc.error(p, q) <= arc.error(far_p, far_q)
+  }
+
+  if p * p <= far_p * far_p and q * q <= far_q * far_q {
+    mul_monotonic(p * p, far_p * far_p, arc.b * arc.b)
+    mul_monotonic(q * q, far_q * far_q, arc.a * arc.a)
+  }
+}
+
+proof fn turning_swaps_axes(arc: Arc, turned: Arc) {
+  require turned.a == arc.b, turned.b == arc.a
+  claim every p: Int, q: Int { turned.error(q, p) == arc.error(p, q) }
+}
+
+proof fn past_spreads(arc: Arc, u: Int, v: Int) {
+  require u >= 0, v >= 0
+  claim every p: Int, q: Int {
+    if arc.past(u, v) and p >= u and q >= v { arc.past(p, q) }
+  } by {
+    error_grows(arc, 2 * u, 2 * v - 1, 2 * p, 2 * q - 1)
+    error_grows(arc, 2 * u - 1, 2 * v, 2 * p - 1, 2 * q)
+  }
+}
+
+proof fn short_spreads(arc: Arc, u: Int, v: Int) {
+  claim every p: Int, q: Int {
+    if arc.short(u, v) and 0 <= p <= u and 0 <= q <= v { arc.short(p, q) }
+  } by {
+    error_grows(arc, 2 * p, 2 * q + 1, 2 * u, 2 * v + 1)
+    error_grows(arc, 2 * p + 1, 2 * q, 2 * u + 1, 2 * v)
+  }
+}
+
+// A pixel that's neither past the arc nor short of it is one that the curve crosses.
+proof fn arc_is_curve(arc: Arc, u: Int, v: Int) {
+  claim if u >= 0 and v >= 0 {
+    arc.lights(u, v) == (crosses(arc.a, arc.b, u, v) or crosses(arc.b, arc.a, v, u))
+  }
+
+  if u < 0 or v < 0 { return }
+  spec centre = arc.error(2 * u, 2 * v)
+  prove excess(arc.b, arc.a, 2 * v, 2 * u + 1) == arc.error(2 * u + 1, 2 * v)
+  prove excess(arc.b, arc.a, 2 * v, max(2 * u - 1, 0)) == arc.error(max(2 * u - 1, 0), 2 * v)
+  error_grows(arc, 2 * u, 2 * v, 2 * u, 2 * v + 1)
+  error_grows(arc, 2 * u, 2 * v, 2 * u + 1, 2 * v)
+  error_grows(arc, 2 * u, 2 * v - 1, 2 * u, 2 * v)
+  error_grows(arc, 2 * u - 1, 2 * v, 2 * u, 2 * v)
+  error_grows(arc, 2 * u, 2 * v, 2 * u, 2 * v - 1)
+  error_grows(arc, 2 * u, 2 * v, 2 * u - 1, 2 * v)
+  prove arc.error(0, -1) <= 0
+}
+
+proof fn corner_facts(arc: Arc, u: Int, v: Int) {
+  claim if 0 <= u <= arc.a { arc.error(2 * u - 1, 0) <= 0 }
+  claim if arc.short(u, v) and v >= 0 { v < arc.b }
+  claim if arc.past(u, v + 1) { not arc.short(u, v) }
+
+  prove arc.error(2 * arc.a, 0) == 0 and arc.error(0, 2 * arc.b + 1) > 0
+
+  error_grows(arc, 2 * u - 1, 0, 2 * arc.a, 0)
+  error_grows(arc, 0, 2 * arc.b + 1, 2 * u, 2 * v + 1)
+}
+
+proof fn room_is_in_range(arc: Arc, half_u: Int) {
+  require -2 * arc.a <= half_u <= 2 * arc.a
+
+  spec room = 4 * arc.a * arc.a - half_u * half_u
+  claim 0 <= room <= 4 * arc.a * arc.a
+  claim 0 <= arc.b * arc.b * room / (arc.a * arc.a) <= 4 * arc.b * arc.b
+
+  mul_monotonic(room, 4 * arc.a * arc.a, arc.b * arc.b)
+}
+
+proof fn root_is_height(arc: Arc, half_u: Int, root: Int, half_v: Int) {
+  spec scaled = arc.b * arc.b * (4 * arc.a * arc.a - half_u * half_u)
+  spec quotient = scaled / (arc.a * arc.a)
+
+  require scaled >= 0, root >= 0, root * root <= quotient < (root + 1) * (root + 1)
+
+  claim if half_v >= 0 { (arc.error(half_u, half_v) <= 0) == (half_v <= root) }
+
+  if half_v < 0 { return }
+  prove arc.error(half_u, half_v) == half_v * half_v * (arc.a * arc.a) - scaled
+  if half_v <= root {
+    mul_monotonic(half_v * half_v, quotient, arc.a * arc.a)
+  } else {
+    mul_monotonic(quotient + 1, half_v * half_v, arc.a * arc.a)
+  }
+}
+
+// How the error term changes around the corner where the loop keeps it.
+proof fn error_steps(arc: Arc, u: Int, v: Int) {
+  spec (aa, bb) = (arc.a * arc.a, arc.b * arc.b)
+  spec (u_slope, v_slope) = (arc.u_slope(u), arc.v_slope(v))
+  spec error = arc.error(2 * u + 1, 2 * v - 1)
+  spec (u_change, v_change) = (2 * u_slope + 6 * bb, 2 * v_slope - 6 * aa)
+  claim arc.u_slope(u + 1) == u_slope + 4 * bb, arc.v_slope(v - 1) == v_slope - 4 * aa
+  claim arc.error(2 * u + 3, 2 * v - 1) == error + u_change
+  claim arc.error(2 * u + 1, 2 * v - 3) == error - v_change
+  claim arc.error(2 * u + 3, 2 * v - 3) == error + u_change - v_change
+  claim arc.past(u + 1, v) == (error + u_slope + 2 * bb > 0 and error + v_slope > 0)
+  claim arc.short(u, v - 1) == (error <= u_slope and error <= v_slope - 2 * aa)
+}
+
+// On the path, the error term and its slopes are far from overflowing.
+proof fn error_is_small(arc: Arc, u: Int, v: Int) {
+  require arc.lights(u, v), u <= arc.a, v <= arc.b
+
+  spec cube = max_radius * max_radius * max_radius
+  claim 0 <= arc.u_slope(u) <= 5 * cube, -cube <= arc.v_slope(v) <= 4 * cube
+  claim -12 * cube <= arc.error(2 * u + 1, 2 * v - 1) <= 12 * cube
+
+  spec (aa, bb) = (arc.a * arc.a, arc.b * arc.b)
+  spec error = arc.error(2 * u + 1, 2 * v - 1)
+  prove 0 <= bb * u <= cube, 0 <= aa * v <= cube
+  prove arc.error(2 * u, 2 * v - 1) == error - 4 * (bb * u) - bb
+  prove arc.error(2 * u - 1, 2 * v) == error - 8 * (bb * u) + 4 * (aa * v) - aa
+  prove arc.error(2 * u, 2 * v + 1) == error - 4 * (bb * u) - bb + 8 * (aa * v)
+  prove arc.error(2 * u + 1, 2 * v) == error + 4 * (aa * v) - aa
+}
+
+// The pixel that the loop moves to is on the path, and it skips none that is.
+proof fn path_steps(arc: Arc, u: Int, v: Int) {
+  require arc.lights(u, v)
+
+  spec moves_v = arc.past(u + 1, v)
+  spec moves_u = not moves_v or arc.short(u, v - 1)
+  spec (next_u, next_v) = (u + Int(moves_u), v - Int(moves_v))
+  claim if next_v >= 0 { arc.lights(next_u, next_v) }
+  claim every p: Int, q: Int {
+    if arc.lights(p, q) and p >= u and q <= v {
+      (p == u and q == v) or (p >= next_u and q <= next_v)
+    }
+  }
+
+  past_spreads(arc, u + 1, v)
+  short_spreads(arc, u, v - 1)
+  short_spreads(arc, u + 1, v)
+  if v >= 1 {
+    past_spreads(arc, u, v - 1)
+    error_grows(arc, 2 * u, 2 * v - 1, 2 * u + 2, 2 * v - 1)
+    error_grows(arc, 2 * u + 1, 2 * v - 2, 2 * u + 2, 2 * v - 1)
+    error_grows(arc, 2 * u, 2 * v - 1, 2 * u + 1, 2 * v)
+    error_grows(arc, 2 * u + 1, 2 * v - 2, 2 * u + 1, 2 * v)
+    prove if not moves_v { arc.short(u, v - 1) }
+  }
+}
