@@ -144,6 +144,7 @@ spec fn Arc.lights(self, u: Int, v: Int) -> Bool {
 // Returns the error term at a point that's given in half pixels. It's positive if the point is
 // outside the curve.
 inline fn Arc.error_at(self, half_u: Int, half_v: Int) -> i128 {
+  proved require -1 <= half_u <= 2 * @a + 1, -1 <= half_v <= 2 * @b + 1
   claim result == @error(half_u, half_v)
 
   square(@b * half_u) + square(@a * half_v) - square(2 * @a * @b)
@@ -154,6 +155,7 @@ inline fn square(n: Int) -> i128 { i128(n) * n }
 // Says whether the curve passes more than half a pixel inside a pixel, along its column and its
 // row.
 inline fn Arc.is_past(self, u: Int, v: Int) -> Bool {
+  proved require 0 <= u <= @a, 0 <= v <= @b
   claim result == @past(u, v)
 
   @error_at(2 * u, 2 * v - 1) > 0 and @error_at(2 * u - 1, 2 * v) > 0
@@ -162,6 +164,7 @@ inline fn Arc.is_past(self, u: Int, v: Int) -> Bool {
 // Says whether the curve passes at least half a pixel outside a pixel, along its column and its
 // row.
 inline fn Arc.is_short(self, u: Int, v: Int) -> Bool {
+  proved require 0 <= u <= @a, 0 <= v <= @b
   claim result == @short(u, v)
 
   @error_at(2 * u, 2 * v + 1) <= 0 and @error_at(2 * u + 1, 2 * v) <= 0

@@ -156,10 +156,12 @@ fn Patch.walk_slope(self, edit pixels: [Color], view: View, slope: Slope, color:
 
   progress = first * slope.rise + slope.bias
   var error = progress % slope.run
-  var at = @index_in(view, first, progress / slope.run)
+  first_v = progress / slope.run
+  prove error == slope.error(first, first_v), slope.lights(first, first_v)
+  prove window.holds(first, first_v)
+  var at = @index_in(view, first, first_v)
   (u_step, v_step) = @steps_in(view)
-  spec var v = progress / slope.run
-  prove error == slope.error(first, v)
+  spec var v = first_v
   for u in first..end {
     invariant error == slope.error(u, v), 0 <= error < slope.run, at == @place(view, u, v)
     invariant every i in 0..pixels.size {

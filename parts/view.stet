@@ -62,6 +62,7 @@ inline fn offsets(start: Int, end: Int, origin: Int, flips: Bool) -> (Int, Int) 
 
 // Returns where a view's pixel (u, v) is in the buffer.
 inline fn Patch.index_in(self, view: View, u: Int, v: Int) -> Int {
+  proved require @shows(view, u, v)
   claim result == @place(view, u, v)
 
   (across, down) = if view.swaps { (v, u) } else { (u, v) }
