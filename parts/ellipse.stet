@@ -59,6 +59,7 @@ pub fn Ellipse.bounds(self) -> Rect {
 pub fn Patch.draw_ellipse(self, edit pixels: [Color], ellipse: Ellipse, color: Color) {
   require pixels.size >= @buffer_size()
   claim never allocates
+  claim cost.steps() <= 2 * @count(i => @covers(i) and ellipse.lights(@x_at(i), @y_at(i)))
   claim every i in 0..pixels.size {
     pixels[i]
       == if @covers(i) and ellipse.lights(@x_at(i), @y_at(i)) { color } else { (old pixels)[i] }
@@ -85,6 +86,12 @@ inline fn Patch.draw_quarter(
 ) {
   proved require pixels.size >= @buffer_size(), ellipse.x_radius >= 1, ellipse.y_radius >= 1
   proved require @area.intersection(ellipse.bounds()) == @area, not @area.is_empty()
+  claim cost.steps() <= @count(
+    i => @covers(i)
+      and (@x_at(i) < ellipse.x) == flips_x
+      and (@y_at(i) < ellipse.y) == flips_y
+      and ellipse.lights(@x_at(i), @y_at(i))
+  )
   claim every i in 0..pixels.size {
     is_in_quarter = (@x_at(i) < ellipse.x) == flips_x and (@y_at(i) < ellipse.y) == flips_y
     pixels[i]
@@ -182,7 +189,16 @@ fn Arc.height(self, half_u: Int) -> Int {
 
   room = 4 * @a * @a - half_u * half_u
   proof room_is_in_range(self, half_u)
-  Int(i128(@b * @b) * room / (@a * @a)).isqrt()
+  square_root(Int(i128(@b * @b) * room / (@a * @a)))
+}
+
+// Returns the square root, rounded down. Adding a half keeps the float's root too far from a whole
+// number for rounding to matter, so unlike `isqrt` this needs no loop to correct it.
+fn square_root(n: Int) -> Int {
+  proved require 0 <= n <= 4 * max_radius * max_radius
+  claim 0 <= result <= 2 * max_radius, result * result <= n < (result + 1) * (result + 1)
+
+  (F64(n) + 0.5).sqrt().to_int() else never
 }
 
 // Returns the path's first pixel with u >= u_min and v <= v_max.
@@ -238,6 +254,7 @@ fn Patch.walk_arc(self, edit pixels: [Color], view: View, window: Window, arc: A
     0 <= window.v_min <= window.v_max <= arc.b
   proved require @shows(view, window.u_min, window.v_min), @shows(view, window.u_max, window.v_max)
   proved require not arc.past(window.u_min, window.v_min), not arc.short(window.u_max, window.v_max)
+  claim cost.steps() <= @count(i => arc.lights_in(window, @u_at(view, i), @v_at(view, i)))
   claim every i in 0..pixels.size {
     pixels[i]
       == if arc.lights_in(window, @u_at(view, i), @v_at(view, i)) { color } else { (old pixels)[i] }
@@ -270,6 +287,11 @@ fn Patch.walk_arc(self, edit pixels: [Color], view: View, window: Window, arc: A
         }
     }
 
+    invariant cost.steps() <= @count(
+      i => arc.lights_in(window, @u_at(view, i), @v_at(view, i))
+        and (@u_at(view, i) < u or @v_at(view, i) > v)
+    )
+
     proof view_has_one_place(self, view, u, v)
     proof places_are_steps_apart(self, view, u, v)
     proof error_is_small(arc, u, v)
@@ -282,6 +304,15 @@ fn Patch.walk_arc(self, edit pixels: [Color], view: View, window: Window, arc: A
     moves_v = error + min(u_slope + 2 * bb, v_slope) > 0
     moves_u = not moves_v or error <= min(u_slope, v_slope - 2 * aa)
     prove moves_v == arc.past(u + 1, v), moves_u == (not moves_v or arc.short(u, v - 1))
+    spec (next_u, next_v) = (u + Int(moves_u), v - Int(moves_v))
+    proof count_differs_at(
+      range_list(0, @buffer_size()),
+      at,
+      i => arc.lights_in(window, @u_at(view, i), @v_at(view, i))
+        and (@u_at(view, i) < u or @v_at(view, i) > v),
+      i => arc.lights_in(window, @u_at(view, i), @v_at(view, i))
+        and (@u_at(view, i) < next_u or @v_at(view, i) > next_v),
+    )
     if moves_u {
       u += 1
       at += u_step

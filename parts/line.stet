@@ -58,6 +58,7 @@ pub fn Line.bounds(self) -> Rect {
 pub fn Patch.draw_line(self, edit pixels: [Color], line: Line, color: Color) {
   require pixels.size >= @buffer_size()
   claim never allocates
+  claim cost.steps() <= 2 * @count(i => @covers(i) and line.lights(@x_at(i), @y_at(i)))
   claim every i in 0..pixels.size {
     pixels[i]
       == if @covers(i) and line.lights(@x_at(i), @y_at(i)) { color } else { (old pixels)[i] }
@@ -131,6 +132,7 @@ fn Slope.first_column(self, v: Int) -> Int {
 fn Patch.walk_slope(self, edit pixels: [Color], view: View, slope: Slope, color: Color) {
   proved require pixels.size >= @buffer_size(), not @area.is_empty()
   proved require @shows_only(view, slope.run, slope.rise)
+  claim cost.steps() <= @count(i => @covers(i) and slope.lights(@u_at(view, i), @v_at(view, i)))
   claim every i in 0..pixels.size {
     pixels[i]
       == if @covers(i) and slope.lights(@u_at(view, i), @v_at(view, i)) {
@@ -173,9 +175,19 @@ fn Patch.walk_slope(self, edit pixels: [Color], view: View, slope: Slope, color:
         }
     }
 
+    invariant cost.steps() <= @count(
+      i => @covers(i) and slope.lights(@u_at(view, i), @v_at(view, i)) and @u_at(view, i) < u
+    )
+
     proof view_has_one_place(self, view, u, v)
     proof places_are_steps_apart(self, view, u, v)
     proof slope_steps(slope, u, v)
+    proof count_differs_at(
+      range_list(0, @buffer_size()),
+      at,
+      i => @covers(i) and slope.lights(@u_at(view, i), @v_at(view, i)) and @u_at(view, i) < u,
+      i => @covers(i) and slope.lights(@u_at(view, i), @v_at(view, i)) and @u_at(view, i) < u + 1,
+    )
     pixels[at] = color
     at += u_step
     error += slope.rise

@@ -98,10 +98,16 @@ pub spec fn Patch.y_at(self, index: Int) -> Int {
 
 pub spec fn Patch.covers(self, index: Int) -> Bool { @area.holds(@x_at(index), @y_at(index)) }
 
+// Counts the buffer's items that pass a test of their index.
+pub spec fn Patch.count(self, test: fn(Int) -> Bool) -> Int {
+  range_list(0, @buffer_size()).count(test)
+}
+
 // Paints the whole patch, as to clear it before a redraw.
 pub fn Patch.fill(self, edit pixels: [Color], color: Color) {
   require pixels.size >= @buffer_size()
   claim never allocates
+  claim cost.steps() <= 2 * @count(i => @covers(i))
   claim every i in 0..pixels.size {
     pixels[i] == if @covers(i) { color } else { (old pixels)[i] }
   }
@@ -113,6 +119,9 @@ pub fn Patch.fill(self, edit pixels: [Color], color: Color) {
       pixels[i] == if @covers(i) and @y_at(i) < y { color } else { (old pixels)[i] }
     }
 
+    invariant cost.steps() <= 2 * @count(i => @covers(i) and @y_at(i) < y)
+
+    proof row_adds_width(self, y)
     proof row_is_a_run(self, y)
     start = @index_of(@area.left, y)
     pixels[start..start + width].fill(color)
