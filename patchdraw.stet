@@ -8,7 +8,7 @@ must not panic
 
 import cost
 
-part parts/rect, parts/patch, parts/view, parts/line, parts/ellipse
+part parts/rect, parts/patch, parts/view, parts/line, parts/slope, parts/ellipse, parts/arc
 part lemmas/layout, lemmas/slope, lemmas/arc
 
 // A line's error term multiplies its width by its height. At this limit that's 4 * 10^18, which

@@ -1,6 +1,62 @@
 // Why an Arc's error term picks an ellipse's pixels.
 part of patchdraw
 
+spec fn Arc.error(self, half_u: Int, half_v: Int) -> Int { excess(@a, @b, half_u, half_v) }
+
+spec fn Arc.past(self, u: Int, v: Int) -> Bool {
+  opaque
+  @error(2 * u, 2 * v - 1) > 0 and @error(2 * u - 1, 2 * v) > 0
+}
+
+spec fn Arc.short(self, u: Int, v: Int) -> Bool {
+  opaque
+  @error(2 * u, 2 * v + 1) <= 0 and @error(2 * u + 1, 2 * v) <= 0
+}
+
+spec fn Arc.lights(self, u: Int, v: Int) -> Bool {
+  u >= 0 and v >= 0 and not @past(u, v) and not @short(u, v)
+}
+
+spec fn Arc.next(self, u: Int, v: Int) -> (Int, Int) {
+  if not @past(u + 1, v) { return (u + 1, v) }
+  if @short(u, v - 1) { (u + 1, v - 1) } else { (u, v - 1) }
+}
+
+spec fn Arc.u_slope(self, u: Int) -> Int {
+  opaque
+  @b * @b * (4 * u + 1)
+}
+
+spec fn Arc.v_slope(self, v: Int) -> Int {
+  opaque
+  @a * @a * (4 * v - 1)
+}
+
+// Says whether one quarter of the ellipse paints an item of the buffer.
+spec fn Ellipse.paints_in(self, patch: Patch, flips_x: Bool, flips_y: Bool, index: Int) -> Bool {
+  @paints(patch, index)
+    and (patch.x_at(index) < @x) == flips_x
+    and (patch.y_at(index) < @y) == flips_y
+}
+
+spec fn Arc.paints(self, patch: Patch, view: View, window: Window, index: Int) -> Bool {
+  (u, v) = (patch.u_at(view, index), patch.v_at(view, index))
+  window.holds(u, v) and @lights(u, v)
+}
+
+spec fn Arc.paints_before(
+  self,
+  patch: Patch,
+  view: View,
+  window: Window,
+  u: Int,
+  v: Int,
+  index: Int,
+) -> Bool {
+  @paints(patch, view, window, index)
+    and (patch.u_at(view, index) < u or patch.v_at(view, index) > v)
+}
+
 // The error term grows with the distance from each axis.
 proof fn error_grows(arc: Arc, p: Int, q: Int, far_p: Int, far_q: Int) {
   claim if p * p <= far_p * far_p and q * q <= far_q * far_q {
@@ -129,9 +185,7 @@ proof fn error_is_small(arc: Arc, u: Int, v: Int) {
 proof fn path_steps(arc: Arc, u: Int, v: Int) {
   require arc.lights(u, v)
 
-  spec moves_v = arc.past(u + 1, v)
-  spec moves_u = not moves_v or arc.short(u, v - 1)
-  spec (next_u, next_v) = (u + Int(moves_u), v - Int(moves_v))
+  spec (next_u, next_v) = (arc.next(u, v).0, arc.next(u, v).1)
   claim if next_v >= 0 { arc.lights(next_u, next_v) }
   claim every p: Int, q: Int {
     if arc.lights(p, q) and p >= u and q <= v {
@@ -148,6 +202,32 @@ proof fn path_steps(arc: Arc, u: Int, v: Int) {
     error_grows(arc, 2 * u + 1, 2 * v - 2, 2 * u + 2, 2 * v - 1)
     error_grows(arc, 2 * u, 2 * v - 1, 2 * u + 1, 2 * v)
     error_grows(arc, 2 * u + 1, 2 * v - 2, 2 * u + 1, 2 * v)
-    prove if not moves_v { arc.short(u, v - 1) }
+    prove if not arc.past(u + 1, v) { arc.short(u, v - 1) }
   }
+}
+
+proof fn step_adds_one(patch: Patch, view: View, window: Window, arc: Arc, u: Int, v: Int) {
+  require patch.shows(view, u, v), window.holds(u, v), arc.lights(u, v)
+
+  spec (next_u, next_v) = (arc.next(u, v).0, arc.next(u, v).1)
+  claim patch.count(i => arc.paints_before(patch, view, window, next_u, next_v, i))
+    == patch.count(i => arc.paints_before(patch, view, window, u, v, i)) + 1
+
+  view_has_one_place(patch, view, u, v)
+  path_steps(arc, u, v)
+  count_differs_at(
+    range_list(0, patch.buffer_size()),
+    patch.place(view, u, v),
+    i => arc.paints_before(patch, view, window, u, v, i),
+    i => arc.paints_before(patch, view, window, next_u, next_v, i),
+  )
+}
+
+// No pixel is in two quarters.
+proof fn quarters_add_up(patch: Patch, ellipse: Ellipse) {
+  claim patch.count(i => ellipse.paints(patch, i))
+    == patch.count(i => ellipse.paints_in(patch, false, false, i))
+      + patch.count(i => ellipse.paints_in(patch, true, false, i))
+      + patch.count(i => ellipse.paints_in(patch, false, true, i))
+      + patch.count(i => ellipse.paints_in(patch, true, true, i))
 }

@@ -1,6 +1,51 @@
 // How the items of a buffer correspond to pixels.
 part of patchdraw
 
+spec fn Window.holds(self, u: Int, v: Int) -> Bool {
+  @u_min <= u <= @u_max and @v_min <= v <= @v_max
+}
+
+// These convert between a view's axes and the plane's, for claims.
+spec fn View.x_of(self, u: Int, v: Int) -> Int {
+  @x + signed(if @swaps { v } else { u }, @flips_x)
+}
+
+spec fn View.y_of(self, u: Int, v: Int) -> Int {
+  @y + signed(if @swaps { u } else { v }, @flips_y)
+}
+
+spec fn View.u_of(self, x: Int, y: Int) -> Int {
+  if @swaps { signed(y - @y, @flips_y) } else { signed(x - @x, @flips_x) }
+}
+
+spec fn View.v_of(self, x: Int, y: Int) -> Int {
+  if @swaps { signed(x - @x, @flips_x) } else { signed(y - @y, @flips_y) }
+}
+
+spec fn signed(n: Int, flips: Bool) -> Int {
+  if flips { -n } else { n }
+}
+
+spec fn Patch.u_at(self, view: View, index: Int) -> Int { view.u_of(@x_at(index), @y_at(index)) }
+spec fn Patch.v_at(self, view: View, index: Int) -> Int { view.v_of(@x_at(index), @y_at(index)) }
+
+spec fn Patch.shows(self, view: View, u: Int, v: Int) -> Bool {
+  @area.holds(view.x_of(u, v), view.y_of(u, v))
+}
+
+spec fn Patch.place(self, view: View, u: Int, v: Int) -> Int {
+  opaque
+  @index_for(view.x_of(u, v), view.y_of(u, v))
+}
+
+// Says whether the patch's corners are all between (0, 0) and (u_limit, v_limit).
+spec fn Patch.shows_only(self, view: View, u_limit: Int, v_limit: Int) -> Bool {
+  0 <= view.u_of(@area.left, @area.top) <= u_limit
+    and 0 <= view.v_of(@area.left, @area.top) <= v_limit
+    and 0 <= view.u_of(@area.right - 1, @area.bottom - 1) <= u_limit
+    and 0 <= view.v_of(@area.right - 1, @area.bottom - 1) <= v_limit
+}
+
 proof fn index_round_trip(patch: Patch, index: Int) {
   require index >= 0
   claim patch.index_for(patch.x_at(index), patch.y_at(index)) == index

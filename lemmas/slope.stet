@@ -1,6 +1,21 @@
 // Why a Slope's error term picks a line's pixels.
 part of patchdraw
 
+spec fn Slope.error(self, u: Int, v: Int) -> Int {
+  opaque
+  u * @rise + @bias - v * @run
+}
+
+spec fn Slope.lights(self, u: Int, v: Int) -> Bool { 0 <= @error(u, v) < @run }
+
+spec fn Slope.paints(self, patch: Patch, view: View, index: Int) -> Bool {
+  patch.covers(index) and @lights(patch.u_at(view, index), patch.v_at(view, index))
+}
+
+spec fn Slope.paints_before(self, patch: Patch, view: View, u: Int, index: Int) -> Bool {
+  @paints(patch, view, index) and patch.u_at(view, index) < u
+}
+
 proof fn line_is_in_bounds(line: Line, x: Int, y: Int) {
   claim if line.lights(x, y) {
     min(line.x0, line.x1) <= x <= max(line.x0, line.x1)
@@ -64,4 +79,19 @@ proof fn slope_steps(slope: Slope, u: Int, v: Int) {
     rows_are_in_order(slope, u, other, v)
     rows_are_in_order(slope, u, v, other)
   }
+}
+
+proof fn column_adds_one(patch: Patch, view: View, slope: Slope, u: Int, v: Int) {
+  require patch.shows(view, u, v), slope.lights(u, v)
+  claim patch.count(i => slope.paints_before(patch, view, u + 1, i))
+    == patch.count(i => slope.paints_before(patch, view, u, i)) + 1
+
+  view_has_one_place(patch, view, u, v)
+  slope_steps(slope, u, v)
+  count_differs_at(
+    range_list(0, patch.buffer_size()),
+    patch.place(view, u, v),
+    i => slope.paints_before(patch, view, u, i),
+    i => slope.paints_before(patch, view, u + 1, i),
+  )
 }

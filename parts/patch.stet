@@ -103,22 +103,30 @@ pub spec fn Patch.count(self, test: fn(Int) -> Bool) -> Int {
   range_list(0, @buffer_size()).count(test)
 }
 
+// Says whether the items that pass a test of their index have the color, and all the others are as
+// they were.
+pub spec fn is_painted(
+  pixels: [Color],
+  before: [Color],
+  color: Color,
+  test: fn(Int) -> Bool,
+) -> Bool {
+  pixels.size == before.size and every i in 0..pixels.size {
+    pixels[i] == if test(i) { color } else { before[i] }
+  }
+}
+
 // Paints the whole patch, as to clear it before a redraw.
 pub fn Patch.fill(self, edit pixels: [Color], color: Color) {
   require pixels.size >= @buffer_size()
   claim never allocates
+  claim is_painted(pixels, old pixels, color, i => @covers(i))
   claim cost.steps() <= 2 * @count(i => @covers(i))
-  claim every i in 0..pixels.size {
-    pixels[i] == if @covers(i) { color } else { (old pixels)[i] }
-  }
 
   if @area.is_empty() { return }
   width = @area.right - @area.left
   for y in @area.top..@area.bottom {
-    invariant every i in 0..pixels.size {
-      pixels[i] == if @covers(i) and @y_at(i) < y { color } else { (old pixels)[i] }
-    }
-
+    invariant is_painted(pixels, old pixels, color, i => @covers(i) and @y_at(i) < y)
     invariant cost.steps() <= 2 * @count(i => @covers(i) and @y_at(i) < y)
 
     proof row_adds_width(self, y)

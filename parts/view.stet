@@ -7,43 +7,6 @@ type View { x: Coordinate, y: Coordinate, flips_x: Bool, flips_y: Bool, swaps: B
 // A rectangle on a view's axes. It includes all four of its edges.
 type Window { u_min: Int, u_max: Int, v_min: Int, v_max: Int }
 
-spec fn Window.holds(self, u: Int, v: Int) -> Bool {
-  @u_min <= u <= @u_max and @v_min <= v <= @v_max
-}
-
-// These convert between a view's axes and the plane's, for claims.
-spec fn View.x_of(self, u: Int, v: Int) -> Int {
-  @x + signed(if @swaps { v } else { u }, @flips_x)
-}
-
-spec fn View.y_of(self, u: Int, v: Int) -> Int {
-  @y + signed(if @swaps { u } else { v }, @flips_y)
-}
-
-spec fn View.u_of(self, x: Int, y: Int) -> Int {
-  if @swaps { signed(y - @y, @flips_y) } else { signed(x - @x, @flips_x) }
-}
-
-spec fn View.v_of(self, x: Int, y: Int) -> Int {
-  if @swaps { signed(x - @x, @flips_x) } else { signed(y - @y, @flips_y) }
-}
-
-spec fn signed(n: Int, flips: Bool) -> Int {
-  if flips { -n } else { n }
-}
-
-spec fn Patch.u_at(self, view: View, index: Int) -> Int { view.u_of(@x_at(index), @y_at(index)) }
-spec fn Patch.v_at(self, view: View, index: Int) -> Int { view.v_of(@x_at(index), @y_at(index)) }
-
-spec fn Patch.shows(self, view: View, u: Int, v: Int) -> Bool {
-  @area.holds(view.x_of(u, v), view.y_of(u, v))
-}
-
-spec fn Patch.place(self, view: View, u: Int, v: Int) -> Int {
-  opaque
-  @index_for(view.x_of(u, v), view.y_of(u, v))
-}
-
 inline fn View.window(self, area: Rect) -> Window {
   (x_min, x_max) = offsets(area.left, area.right, @x, @flips_x)
   (y_min, y_max) = offsets(area.top, area.bottom, @y, @flips_y)
@@ -80,12 +43,4 @@ inline fn Patch.steps_in(self, view: View) -> (Int, Int) {
   x_step = if view.flips_x { -1 } else { 1 }
   y_step = if view.flips_y { -@stride } else { @stride }
   if view.swaps { (y_step, x_step) } else { (x_step, y_step) }
-}
-
-// Says whether the patch's corners are all between (0, 0) and (u_limit, v_limit).
-spec fn Patch.shows_only(self, view: View, u_limit: Int, v_limit: Int) -> Bool {
-  0 <= view.u_of(@area.left, @area.top) <= u_limit
-    and 0 <= view.v_of(@area.left, @area.top) <= v_limit
-    and 0 <= view.u_of(@area.right - 1, @area.bottom - 1) <= u_limit
-    and 0 <= view.v_of(@area.right - 1, @area.bottom - 1) <= v_limit
 }
