@@ -1,5 +1,5 @@
 import patchdraw { OutOfRange, Patch, Rect, max_coordinate, max_stride }
-import ./pictures { blank, ink, picture }
+import ./pictures { blank, ink, paper, picture }
 
 const everything = Rect(Int.min_value(), Int.min_value(), Int.max_value(), Int.max_value())
 
@@ -40,6 +40,12 @@ test "an empty frame needs no buffer" {
   var pixels = blank(screen)
   screen.fill(edit pixels, ink)
   expect pixels.is_empty()
+}
+
+test "a buffer can be longer than its frame needs" {
+  var pixels = List.filled(6, paper)
+  Patch(Rect(0, 0, 2, 2)).clip(everything).fill(edit pixels, ink)
+  expect picture(pixels, 2) == "##\n##\n.."
 }
 
 test "a frame can hold every coordinate, and no more" {

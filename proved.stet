@@ -1,0 +1,43 @@
+// Laws that a caller relies on. They'd catch a fault in the rules for choosing pixels, which the
+// drawing functions' own claims take as given. The package's users can't import this file.
+import ./patchdraw { Color, Ellipse, Line, Patch, Rect }
+
+pub proof fn a_line_has_both_ends(line: Line) {
+  claim line.lights(line.x0, line.y0), line.lights(line.x1, line.y1)
+}
+
+pub proof fn either_end_can_come_first(line: Line, reversed: Line, x: Int, y: Int) {
+  require (reversed.x0, reversed.y0, reversed.x1, reversed.y1)
+    == (line.x1, line.y1, line.x0, line.y0)
+  claim line.lights(x, y) == reversed.lights(x, y)
+}
+
+pub proof fn an_ellipse_has_its_tips(ellipse: Ellipse) {
+  spec (x, y, a, b) = (ellipse.x, ellipse.y, ellipse.x_radius, ellipse.y_radius)
+  claim ellipse.lights(x - a, y), ellipse.lights(x + a, y)
+  claim ellipse.lights(x, y - b), ellipse.lights(x, y + b)
+}
+
+// Inside its rectangle a patch gets what a full redraw gives, and outside it nothing changes.
+pub fn redraw_both_ways(
+  screen: Patch,
+  rect: Rect,
+  edit full: [Color],
+  edit patched: [Color],
+  line: Line,
+  ellipse: Ellipse,
+  colors: (Color, Color),
+) {
+  require full.size >= screen.buffer_size(), full == patched
+  claim every i in 0..patched.size {
+    patched[i]
+      == if rect.holds(screen.x_at(i), screen.y_at(i)) { full[i] } else { (old patched)[i] }
+  }
+
+  screen.draw_line(edit full, line, colors.0)
+  screen.draw_ellipse(edit full, ellipse, colors.1)
+
+  patch = screen.clip(rect)
+  patch.draw_line(edit patched, line, colors.0)
+  patch.draw_ellipse(edit patched, ellipse, colors.1)
+}
