@@ -1,0 +1,69 @@
+// Steps along the longest line and the largest ellipses the slow way, and compares patches of them.
+import patchdraw { Color, Ellipse, Line, Patch, Rect, max_coordinate, max_radius }
+
+// Panics unless a one-row buffer that starts at `left` is painted from `first` to `last`.
+fn check_row(pixels: [Color], left: Int, first: Int, last: Int) {
+  for offset, pixel in pixels {
+    x = left + offset
+    if (pixel == 1) != (first <= x <= last) { panic("column {x} is wrong, near {first}..={last}") }
+  }
+}
+
+// Takes all two billion steps, and checks one row in every thousand.
+fn check_longest_line() {
+  (width, height) = (2 * max_coordinate, 1_234_567_891)
+  line = Line(-max_coordinate, -max_coordinate, max_coordinate, height - max_coordinate)
+  var y = -max_coordinate, first = -max_coordinate, error = 2 * height - width, countdown = 1000
+  for x in -max_coordinate..max_coordinate {
+    if error >= 0 {
+      countdown -= 1
+      if countdown == 0 {
+        var pixels = [Color(0); 8]
+        Patch(Rect(first - 3, y, first + 5, y + 1)).draw_line(edit pixels, line, 1)
+        check_row(pixels, first - 3, first, x)
+        countdown = 1000
+      }
+
+      (first, y, error) = (x + 1, y + 1, error - 2 * width)
+    }
+
+    error += 2 * height
+  }
+}
+
+// Returns the nearest y to the curve for each x from 0 to a.
+fn nearest_heights(a: Int, b: Int) -> List<Int> {
+  var y = b
+  List.filled_by(a + 1, x => {
+    while y > 0 and i128(a * a) * ((2 * y - 1) * (2 * y - 1)) > i128(4 * b * b) * (a * a - x * x) {
+      y -= 1
+    }
+
+    y
+  })
+}
+
+// Checks every row of one quarter.
+fn check_ellipse(a: Int, b: Int) {
+  var firsts = nearest_heights(b, a), lasts = nearest_heights(b, a)
+  for x, y in nearest_heights(a, b) {
+    firsts[y] = min(firsts[y], x)
+    lasts[y] = max(lasts[y], x)
+  }
+
+  ellipse = Ellipse(0, 0, a, b)
+  for y in 0..=b {
+    row = Patch(Rect(max(firsts[y] - 3, 0), y, lasts[y] + 4, y + 1))
+    var pixels = List.filled(row.buffer_size(), Color(0))
+    row.draw_ellipse(edit pixels, ellipse, 1)
+    check_row(pixels, row.frame.left, firsts[y], lasts[y])
+  }
+}
+
+fn main() {
+  check_longest_line()
+  for other in [1, 707, 314_159, max_radius] {
+    check_ellipse(max_radius, other)
+    check_ellipse(other, max_radius)
+  }
+}
