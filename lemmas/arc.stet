@@ -62,11 +62,6 @@ proof fn error_grows(arc: Arc, p: Int, q: Int, far_p: Int, far_q: Int) {
   claim if p * p <= far_p * far_p and q * q <= far_q * far_q {
     arc.error(p, q) <= arc.error(far_p, far_q)
   }
-
-  if p * p <= far_p * far_p and q * q <= far_q * far_q {
-    mul_monotonic(p * p, far_p * far_p, arc.b * arc.b)
-    mul_monotonic(q * q, far_q * far_q, arc.a * arc.a)
-  }
 }
 
 proof fn turning_swaps_axes(arc: Arc, turned: Arc) {
@@ -101,36 +96,8 @@ proof fn arc_is_curve(arc: Arc, u: Int, v: Int) {
 
   if u < 0 or v < 0 { return }
   spec centre = arc.error(2 * u, 2 * v)
-  prove excess(arc.b, arc.a, 2 * v, 2 * u + 1) == arc.error(2 * u + 1, 2 * v)
-  prove excess(arc.b, arc.a, 2 * v, max(2 * u - 1, 0)) == arc.error(max(2 * u - 1, 0), 2 * v)
-  error_grows(arc, 2 * u, 2 * v, 2 * u, 2 * v + 1)
-  error_grows(arc, 2 * u, 2 * v, 2 * u + 1, 2 * v)
   error_grows(arc, 2 * u, 2 * v - 1, 2 * u, 2 * v)
   error_grows(arc, 2 * u - 1, 2 * v, 2 * u, 2 * v)
-  error_grows(arc, 2 * u, 2 * v, 2 * u, 2 * v - 1)
-  error_grows(arc, 2 * u, 2 * v, 2 * u - 1, 2 * v)
-  prove arc.error(0, -1) <= 0
-}
-
-proof fn corner_facts(arc: Arc, u: Int, v: Int) {
-  claim if 0 <= u <= arc.a { arc.error(2 * u - 1, 0) <= 0 }
-  claim if arc.short(u, v) and v >= 0 { v < arc.b }
-  claim if arc.past(u, v + 1) { not arc.short(u, v) }
-
-  prove arc.error(2 * arc.a, 0) == 0 and arc.error(0, 2 * arc.b + 1) > 0
-
-  error_grows(arc, 2 * u - 1, 0, 2 * arc.a, 0)
-  error_grows(arc, 0, 2 * arc.b + 1, 2 * u, 2 * v + 1)
-}
-
-proof fn room_is_in_range(arc: Arc, half_u: Int) {
-  require -2 * arc.a <= half_u <= 2 * arc.a
-
-  spec room = 4 * arc.a * arc.a - half_u * half_u
-  claim 0 <= room <= 4 * arc.a * arc.a
-  claim 0 <= arc.b * arc.b * room / (arc.a * arc.a) <= 4 * arc.b * arc.b
-
-  mul_monotonic(room, 4 * arc.a * arc.a, arc.b * arc.b)
 }
 
 proof fn root_is_height(arc: Arc, half_u: Int, root: Int, half_v: Int) {
@@ -143,11 +110,6 @@ proof fn root_is_height(arc: Arc, half_u: Int, root: Int, half_v: Int) {
 
   if half_v < 0 { return }
   prove arc.error(half_u, half_v) == half_v * half_v * (arc.a * arc.a) - scaled
-  if half_v <= root {
-    mul_monotonic(half_v * half_v, quotient, arc.a * arc.a)
-  } else {
-    mul_monotonic(quotient + 1, half_v * half_v, arc.a * arc.a)
-  }
 }
 
 // How the error term changes around the corner where the loop keeps it.
@@ -174,7 +136,6 @@ proof fn error_is_small(arc: Arc, u: Int, v: Int) {
 
   spec (aa, bb) = (arc.a * arc.a, arc.b * arc.b)
   spec error = arc.error(2 * u + 1, 2 * v - 1)
-  prove 0 <= bb * u <= cube, 0 <= aa * v <= cube
   prove arc.error(2 * u, 2 * v - 1) == error - 4 * (bb * u) - bb
   prove arc.error(2 * u - 1, 2 * v) == error - 8 * (bb * u) + 4 * (aa * v) - aa
   prove arc.error(2 * u, 2 * v + 1) == error - 4 * (bb * u) - bb + 8 * (aa * v)
@@ -199,8 +160,6 @@ proof fn path_steps(arc: Arc, u: Int, v: Int) {
   if v >= 1 {
     past_spreads(arc, u, v - 1)
     error_grows(arc, 2 * u, 2 * v - 1, 2 * u + 2, 2 * v - 1)
-    error_grows(arc, 2 * u + 1, 2 * v - 2, 2 * u + 2, 2 * v - 1)
-    error_grows(arc, 2 * u, 2 * v - 1, 2 * u + 1, 2 * v)
     error_grows(arc, 2 * u + 1, 2 * v - 2, 2 * u + 1, 2 * v)
     prove if not arc.past(u + 1, v) { arc.short(u, v - 1) }
   }

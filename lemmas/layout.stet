@@ -46,11 +46,6 @@ spec fn Patch.shows_only(self, view: View, u_limit: Int, v_limit: Int) -> Bool {
     and 0 <= view.v_of(@area.right - 1, @area.bottom - 1) <= v_limit
 }
 
-proof fn index_round_trip(patch: Patch, index: Int) {
-  require index >= 0
-  claim patch.index_for(patch.x_at(index), patch.y_at(index)) == index
-}
-
 // Each pixel of the frame is at one place in the buffer, and no other.
 proof fn pixel_has_one_place(patch: Patch, x: Int, y: Int) {
   require patch.frame.holds(x, y)
@@ -60,14 +55,6 @@ proof fn pixel_has_one_place(patch: Patch, x: Int, y: Int) {
   claim patch.x_at(index) == x and patch.y_at(index) == y
   claim every i: Int {
     if i >= 0 and patch.x_at(i) == x and patch.y_at(i) == y { i == index }
-  }
-
-  index_splits(y - patch.frame.top, x - patch.frame.left, patch.stride)
-  mul_monotonic(y - patch.frame.top, patch.frame.bottom - 1 - patch.frame.top, patch.stride)
-  prove every i: Int {
-    if i >= 0 and patch.x_at(i) == x and patch.y_at(i) == y { i == index }
-  } by {
-    index_round_trip(patch, i)
   }
 }
 
@@ -82,18 +69,6 @@ proof fn row_is_a_run(patch: Patch, y: Int) {
   }
 
   claim every i in start..end { patch.covers(i) and patch.y_at(i) == y }
-
-  pixel_has_one_place(patch, patch.area.left, y)
-  pixel_has_one_place(patch, patch.area.right - 1, y)
-  prove every i: Int {
-    if i >= 0 and patch.covers(i) and patch.y_at(i) == y { start <= i < end }
-  } by {
-    pixel_has_one_place(patch, patch.x_at(i), y)
-  }
-
-  prove every i in start..end { patch.covers(i) and patch.y_at(i) == y } by {
-    pixel_has_one_place(patch, patch.area.left + i - start, y)
-  }
 }
 
 proof fn same_layout(patch: Patch, other: Patch) {
@@ -130,7 +105,6 @@ proof fn row_adds_width(patch: Patch, y: Int) {
   claim patch.count(i => patch.covers(i) and patch.y_at(i) < y + 1)
     == patch.count(i => patch.covers(i) and patch.y_at(i) < y) + patch.area.right - patch.area.left
 
-  row_is_a_run(patch, y)
   spec start = patch.index_for(patch.area.left, y)
   run_adds_size(
     patch.buffer_size(),

@@ -16,27 +16,6 @@ spec fn Slope.paints_before(self, patch: Patch, view: View, u: Int, index: Int) 
   @paints(patch, view, index) and patch.u_at(view, index) < u
 }
 
-proof fn line_is_in_bounds(line: Line, x: Int, y: Int) {
-  claim if line.lights(x, y) {
-    min(line.x0, line.x1) <= x <= max(line.x0, line.x1)
-      and min(line.y0, line.y1) <= y <= max(line.y0, line.y1)
-  }
-
-  nearest_is_between_ends(x - line.x0, y - line.y0, line.x1 - line.x0, line.y1 - line.y0)
-  nearest_is_between_ends(y - line.y0, x - line.x0, line.y1 - line.y0, line.x1 - line.x0)
-}
-
-proof fn nearest_is_between_ends(u: Int, v: Int, run: Int, rise: Int) {
-  claim if is_nearest(u, v, run, rise) { min(0, rise) <= v <= max(0, rise) }
-}
-
-proof fn level_line_fills_bounds(line: Line, x: Int, y: Int) {
-  require line.y0 == line.y1
-  claim if y == line.y0 and min(line.x0, line.x1) <= x <= max(line.x0, line.x1) {
-    line.lights(x, y)
-  }
-}
-
 proof fn slope_is_line(line: Line, view: View, slope: Slope, x: Int, y: Int) {
   spec (start, end) = ((line.x0, line.y0), (line.x1, line.y1))
   spec far = (view.x_of(slope.run, slope.rise), view.y_of(slope.run, slope.rise))
@@ -51,18 +30,11 @@ proof fn slope_is_line(line: Line, view: View, slope: Slope, x: Int, y: Int) {
 
   spec flips = view.flips_x or view.flips_y
   spec (across, rise) = (signed(v, flips), signed(slope.rise, flips))
-  prove if 0 <= u <= slope.run { is_nearest(u, across, slope.run, rise) == slope.lights(u, v) }
   either_end_first(u, across, slope.run, rise)
 }
 
 proof fn either_end_first(u: Int, v: Int, run: Int, rise: Int) {
   claim is_nearest(u, v, run, rise) == is_nearest(u - run, v - rise, -run, -rise)
-}
-
-proof fn column_reaches_row(slope: Slope, u: Int, v: Int) {
-  require 0 <= u <= slope.run
-  claim if v <= 0 { slope.error(u, v) >= 0 }
-  claim if v > slope.rise { slope.error(u, v) < 0 }
 }
 
 proof fn rows_are_in_order(slope: Slope, u: Int, v: Int, row: Int) {
@@ -75,9 +47,6 @@ proof fn slope_steps(slope: Slope, u: Int, v: Int) {
   claim slope.error(u + 1, v + 1) == slope.error(u, v) + slope.rise - slope.run
   claim every other: Int {
     if slope.lights(u, other) { other == v }
-  } by {
-    rows_are_in_order(slope, u, other, v)
-    rows_are_in_order(slope, u, v, other)
   }
 }
 

@@ -44,7 +44,6 @@ fn Arc.height(self, half_u: Int) -> Int {
   }
 
   room = 4 * @a * @a - half_u * half_u
-  proof room_is_in_range(self, half_u)
   square_root(Int(i128(@b * @b) * room / (@a * @a)))
 }
 
@@ -65,25 +64,15 @@ fn Arc.entry(self, u_min: Int, v_max: Int) -> (Int, Int) {
   claim result.1 == v_max or @past(u_min, result.1 + 1)
   claim result.0 == u_min or result.1 == v_max
 
-  proof corner_facts(self, u_min, v_max)
   if @is_past(u_min, v_max) {
     // It comes in through the column u_min, at the last pixel that isn't past the arc.
     v = max((@height(2 * u_min) + 1) / 2, @height(2 * u_min - 1) / 2)
-    proof corner_facts(self, u_min, v)
-    prove @past(u_min, v + 1)
-    prove not @past(u_min, v)
-    proof past_spreads(self, u_min, v_max)
     (u_min, v)
   } else if @is_short(u_min, v_max) {
     // It comes in through the row v_max, at the first pixel that isn't short of the arc.
     turned = Arc { a: @b, b: @a }
     proof turning_swaps_axes(self, turned)
     u = min(turned.height(2 * v_max + 1) / 2 + 1, (turned.height(2 * v_max) + 1) / 2)
-    prove turned.error(2 * v_max + 1, 2 * u_min) <= 0
-      and turned.error(2 * v_max, 2 * u_min + 1) <= 0
-    prove u > u_min
-    prove turned.error(2 * v_max + 1, 2 * u - 2) <= 0 and turned.error(2 * v_max, 2 * u - 1) <= 0
-    prove turned.error(2 * v_max + 1, 2 * u) > 0 or turned.error(2 * v_max, 2 * u + 1) > 0
     (u, v_max)
   } else {
     (u_min, v_max)

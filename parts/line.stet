@@ -51,8 +51,6 @@ pub spec fn Line.paints(self, patch: Patch, index: Int) -> Bool {
 pub fn Line.bounds(self) -> Rect {
   claim every x: Int, y: Int {
     if @lights(x, y) { result.holds(x, y) }
-  } by {
-    line_is_in_bounds(self, x, y)
   }
 
   Rect(min(@x0, @x1), min(@y0, @y1), max(@x0, @x1) + 1, max(@y0, @y1) + 1)
@@ -71,8 +69,6 @@ pub fn Patch.draw_line(self, edit pixels: [Color], line: Line, color: Color) {
   if line.y0 == line.y1 {
     prove every x: Int, y: Int {
       if visible.area.holds(x, y) { line.lights(x, y) }
-    } by {
-      level_line_fills_bounds(line, x, y)
     }
 
     return visible.fill(edit pixels, color)

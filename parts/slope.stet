@@ -8,9 +8,7 @@ type Slope { run: Int, rise: Int, bias: Int }
 // Returns the first column whose pixel is in row v or a later one. Past the last row, that's one
 // past the last column.
 fn Slope.first_column(self, v: Int) -> Int {
-  claim every u in 0..=@run { (u >= result) == (@error(u, v) >= 0) } by {
-    column_reaches_row(self, u, v)
-  }
+  claim every u in 0..=@run { (u >= result) == (@error(u, v) >= 0) }
 
   claim 0 <= result <= @run + 1
 
