@@ -11,3 +11,8 @@
 4. A number that's too large is refused. Nothing that's accepted overflows or crashes.
 5. A small patch is quick to draw, however large the shape is.
 6. Drawing never allocates.
+
+## Other rules
+- A rectangle whose edges meet or cross is empty, and isn't an error. An empty frame needs no buffer.
+- A frame's right and bottom edges may be one past the largest coordinate, so that it can hold that pixel. A rectangle for `clip` can have any edges.
+- Only an ellipse's centre has to be in the coordinate range. Its outline may go beyond, where no frame can show it.

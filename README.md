@@ -1,2 +1,61 @@
 # patchdraw
-Draws lines and upright ellipses into any rectangular patch of a pixel buffer, with exactly the pixels that a full redraw would put there.
+Draws lines and upright ellipses into any rectangular patch of your pixel buffer, with exactly the pixels that a full redraw would put there. It works out where a shape enters the patch and what Bresenham's error term would be there, and steps on from that point. So a small patch is quick however large the shape is, and patches join without a seam.
+
+Add it to a program with `stet add PATH/TO/patchdraw cab/patchdraw`.
+
+```stet
+import cab/patchdraw { Color, Ellipse, Line, Patch, Rect }
+
+fn main() {
+  screen = Patch(Rect(0, 0, 23, 11))  // left, top, right, bottom
+  var pixels = List.filled(screen.buffer_size(), Color(0))
+  dial = Ellipse(11, 5, 11, 5)  // x, y, x_radius, y_radius
+  needle = Line(11, 5, 4, 3)  // x0, y0, x1, y1
+  screen.draw_ellipse(edit pixels, dial, 1)
+  screen.draw_line(edit pixels, needle, 1)
+
+  // The needle moves. Clear the patch that changed, and draw the whole scene into it.
+  moved = Line(11, 5, 18, 2)
+  patch = screen.clip(needle.bounds().union(moved.bounds()))
+  patch.fill(edit pixels, 0)
+  patch.draw_ellipse(edit pixels, dial, 1)
+  patch.draw_line(edit pixels, moved, 1)
+
+  for row in pixels.chunks(screen.stride) {
+    Console.print(row.map(pixel => if pixel == 1 { "#" } else { "." }).join(""))
+  }
+}
+```
+
+The demo animates a steam locomotive's three gauges in that way, and saves the last frame as cab.bmp:
+
+    stet build demo/main.stet -o tmp/cab && tmp/cab
+
+## Buffers and limits
+- A pixel is a u32, with its channels in any order, and drawing overwrites it. Rows run from the top down. A `Rect` leaves out its right and bottom edges.
+- `Patch(frame)` says which pixels your buffer holds: the screen, or a tile from anywhere in the plane. If its rows are padded, write `Patch(frame, stride: n)`, with n in pixels. `clip` narrows a patch to any rectangle.
+- Coordinates run from -1,000,000,000 to 1,000,000,000, radii from 0 to 500,000, and a stride from the frame's width to 2,000,000,001. `Line`, `Ellipse` and `Patch` fail with `OutOfRange` for anything else.
+- A buffer that's shorter than `buffer_size()` is a bug in the caller, and panics before anything is drawn. That's checked on every call.
+
+## Which pixels
+- **A line** includes both ends. It has the nearest pixel in each column, or in each row if it's taller than it's wide. A tie goes down or to the right, so it doesn't matter which end comes first.
+- **An ellipse** is an outline. It has the nearest pixel wherever the true curve crosses the middle of a column or a row, so a thin one reaches its tips. Whole radii never give a tie. If a radius is 0, it's a line or a single pixel.
+
+Other libraries break ties and round thin ellipses in other ways, so their pixels can differ.
+
+## What's proved
+These hold for every shape and patch that's accepted.
+- A draw paints exactly those of the whole shape's pixels that are in the patch, and leaves the rest of the buffer as it was, padding included. So a patch matches a full redraw. `fill` paints exactly the patch.
+- A line has both of its ends, and is the same from either. An ellipse has its four tips. `bounds()` holds every pixel of a shape.
+- Numbers are refused exactly when they're outside the limits, and no accepted one causes an overflow or a panic.
+- Drawing always ends, and never allocates. Each pass of the loops that step along a shape paints a visible pixel that they haven't yet painted.
+
+It's only tested that the time doesn't grow with the shape's size, that a shape has no gaps, that `bounds()` and `union` are no larger than they need to be, and that the demo works. The tests also compare patches with plain versions that draw the whole shape, up to the largest sizes.
+
+## Speed
+test/million.stet times a million redraws of a 16 by 16 tile that a shape passes through, including clearing it. On one core of an AMD EPYC:
+
+| Shape | Small (100) | Largest |
+|-|-|-|
+| Line | 0.05 s | 0.05 s |
+| Ellipse | 0.12 s | 0.12 s |

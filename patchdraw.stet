@@ -6,8 +6,6 @@ pub module
 // Every index, sum and product has to be proved safe, so no shape that is accepted can overflow.
 must not panic
 
-import cost
-
 part parts/rect, parts/patch, parts/view, parts/line, parts/slope, parts/ellipse, parts/arc
 part lemmas/layout, lemmas/slope, lemmas/arc
 

@@ -164,29 +164,3 @@ proof fn path_steps(arc: Arc, u: Int, v: Int) {
     prove if not arc.past(u + 1, v) { arc.short(u, v - 1) }
   }
 }
-
-proof fn step_adds_one(patch: Patch, view: View, window: Window, arc: Arc, u: Int, v: Int) {
-  require patch.shows(view, u, v), window.holds(u, v), arc.lights(u, v)
-
-  spec (next_u, next_v) = (arc.next(u, v).0, arc.next(u, v).1)
-  claim patch.count(i => arc.paints_before(patch, view, window, next_u, next_v, i))
-    == patch.count(i => arc.paints_before(patch, view, window, u, v, i)) + 1
-
-  view_has_one_place(patch, view, u, v)
-  path_steps(arc, u, v)
-  count_differs_at(
-    range_list(0, patch.buffer_size()),
-    patch.place(view, u, v),
-    i => arc.paints_before(patch, view, window, u, v, i),
-    i => arc.paints_before(patch, view, window, next_u, next_v, i),
-  )
-}
-
-// No pixel is in two quarters.
-proof fn quarters_add_up(patch: Patch, ellipse: Ellipse) {
-  claim patch.count(i => ellipse.paints(patch, i))
-    == patch.count(i => ellipse.paints_in(patch, false, false, i))
-      + patch.count(i => ellipse.paints_in(patch, true, false, i))
-      + patch.count(i => ellipse.paints_in(patch, false, true, i))
-      + patch.count(i => ellipse.paints_in(patch, true, true, i))
-}

@@ -99,34 +99,3 @@ proof fn places_are_steps_apart(patch: Patch, view: View, u: Int, v: Int) {
   claim patch.place(view, u + 1, v - 1) == patch.place(view, u, v) + u_step - v_step
   claim patch.place(view, u, v - 1) == patch.place(view, u, v) - v_step
 }
-
-proof fn row_adds_width(patch: Patch, y: Int) {
-  require patch.area.holds(patch.area.left, y)
-  claim patch.count(i => patch.covers(i) and patch.y_at(i) < y + 1)
-    == patch.count(i => patch.covers(i) and patch.y_at(i) < y) + patch.area.right - patch.area.left
-
-  spec start = patch.index_for(patch.area.left, y)
-  run_adds_size(
-    patch.buffer_size(),
-    start,
-    start + patch.area.right - patch.area.left,
-    i => patch.covers(i) and patch.y_at(i) < y,
-    i => patch.covers(i) and patch.y_at(i) < y + 1,
-  )
-}
-
-proof fn run_adds_size(
-  size: Int,
-  start: Int,
-  end: Int,
-  before: fn(Int) -> Bool,
-  after: fn(Int) -> Bool,
-) {
-  require 0 <= size, 0 <= start <= end
-  require every i in 0..size {
-    if start <= i < end { after(i) and not before(i) } else { after(i) == before(i) }
-  }
-
-  claim range_list(0, size).count(after)
-    == range_list(0, size).count(before) + min(end, size) - min(start, size)
-}

@@ -49,18 +49,3 @@ proof fn slope_steps(slope: Slope, u: Int, v: Int) {
     if slope.lights(u, other) { other == v }
   }
 }
-
-proof fn column_adds_one(patch: Patch, view: View, slope: Slope, u: Int, v: Int) {
-  require patch.shows(view, u, v), slope.lights(u, v)
-  claim patch.count(i => slope.paints_before(patch, view, u + 1, i))
-    == patch.count(i => slope.paints_before(patch, view, u, i)) + 1
-
-  view_has_one_place(patch, view, u, v)
-  slope_steps(slope, u, v)
-  count_differs_at(
-    range_list(0, patch.buffer_size()),
-    patch.place(view, u, v),
-    i => slope.paints_before(patch, view, u, i),
-    i => slope.paints_before(patch, view, u + 1, i),
-  )
-}

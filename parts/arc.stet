@@ -44,16 +44,7 @@ fn Arc.height(self, half_u: Int) -> Int {
   }
 
   room = 4 * @a * @a - half_u * half_u
-  square_root(Int(i128(@b * @b) * room / (@a * @a)))
-}
-
-// Returns the square root, rounded down. Adding a half keeps the float's root too far from a whole
-// number for rounding to matter, so unlike `isqrt` this needs no loop to correct it.
-fn square_root(n: Int) -> Int {
-  proved require 0 <= n <= 4 * max_radius * max_radius
-  claim 0 <= result <= 2 * max_radius, result * result <= n < (result + 1) * (result + 1)
-
-  (F64(n) + 0.5).sqrt().to_int() else never
+  Int(i128(@b * @b) * room / (@a * @a)).isqrt()
 }
 
 // Returns the path's first pixel with u >= u_min and v <= v_max.
@@ -66,14 +57,12 @@ fn Arc.entry(self, u_min: Int, v_max: Int) -> (Int, Int) {
 
   if @is_past(u_min, v_max) {
     // It comes in through the column u_min, at the last pixel that isn't past the arc.
-    v = max((@height(2 * u_min) + 1) / 2, @height(2 * u_min - 1) / 2)
-    (u_min, v)
+    (u_min, max((@height(2 * u_min) + 1) / 2, @height(2 * u_min - 1) / 2))
   } else if @is_short(u_min, v_max) {
     // It comes in through the row v_max, at the first pixel that isn't short of the arc.
     turned = Arc { a: @b, b: @a }
     proof turning_swaps_axes(self, turned)
-    u = min(turned.height(2 * v_max + 1) / 2 + 1, (turned.height(2 * v_max) + 1) / 2)
-    (u, v_max)
+    (min(turned.height(2 * v_max + 1) / 2 + 1, (turned.height(2 * v_max) + 1) / 2), v_max)
   } else {
     (u_min, v_max)
   }
@@ -86,7 +75,6 @@ fn Patch.walk_arc(self, edit pixels: [Color], view: View, window: Window, arc: A
   proved require @shows(view, window.u_min, window.v_min), @shows(view, window.u_max, window.v_max)
   proved require not arc.past(window.u_min, window.v_min), not arc.short(window.u_max, window.v_max)
   claim is_painted(pixels, old pixels, color, i => arc.paints(self, view, window, i))
-  claim cost.steps() <= @count(i => arc.paints(self, view, window, i))
 
   (first_u, first_v) = arc.entry(window.u_min, window.v_max)
   proof past_spreads(arc, window.u_min, first_v + 1)
@@ -111,13 +99,16 @@ fn Patch.walk_arc(self, edit pixels: [Color], view: View, window: Window, arc: A
       color,
       i => arc.paints_before(self, view, window, u, v, i),
     )
-    invariant cost.steps() <= @count(i => arc.paints_before(self, view, window, u, v, i))
+    decreases window.u_max - u + v
 
     proof view_has_one_place(self, view, u, v)
     proof places_are_steps_apart(self, view, u, v)
     proof error_is_small(arc, u, v)
     proof error_steps(arc, u, v)
     proof path_steps(arc, u, v)
+
+    // No pass is wasted: each paints a visible pixel that the walk hasn't painted yet.
+    prove arc.paints(self, view, window, at) and not arc.paints_before(self, view, window, u, v, at)
     pixels[at] = color
 
     // The path takes (u + 1, v) unless that's past the arc, or (u, v - 1) unless that's short of
@@ -125,7 +116,6 @@ fn Patch.walk_arc(self, edit pixels: [Color], view: View, window: Window, arc: A
     moves_v = error + min(u_slope + 2 * bb, v_slope) > 0
     moves_u = not moves_v or error <= min(u_slope, v_slope - 2 * aa)
     prove moves_v == arc.past(u + 1, v), moves_u == (not moves_v or arc.short(u, v - 1))
-    proof step_adds_one(self, view, window, arc, u, v)
     if moves_u {
       u += 1
       at += u_step

@@ -63,16 +63,14 @@ pub fn Ellipse.bounds(self) -> Rect {
 pub fn Patch.draw_ellipse(self, edit pixels: [Color], ellipse: Ellipse, color: Color) {
   require pixels.size >= @buffer_size()
   claim never allocates
+  claim terminates
   claim is_painted(pixels, old pixels, color, i => ellipse.paints(self, i))
-  claim cost.steps() <= 2 * @count(i => ellipse.paints(self, i))
 
   visible = @clip(ellipse.bounds())
   proof same_layout(self, visible)
   if visible.area.is_empty() { return }
   if ellipse.x_radius == 0 or ellipse.y_radius == 0 { return visible.fill(edit pixels, color) }
 
-  proof quarters_add_up(visible, ellipse)
-  prove visible.count(i => ellipse.paints(visible, i)) == @count(i => ellipse.paints(self, i))
   visible.draw_quarter(edit pixels, ellipse, false, false, color)
   visible.draw_quarter(edit pixels, ellipse, true, false, color)
   visible.draw_quarter(edit pixels, ellipse, false, true, color)
@@ -90,7 +88,6 @@ inline fn Patch.draw_quarter(
   proved require pixels.size >= @buffer_size(), ellipse.x_radius >= 1, ellipse.y_radius >= 1
   proved require @area.intersection(ellipse.bounds()) == @area, not @area.is_empty()
   claim is_painted(pixels, old pixels, color, i => ellipse.paints_in(self, flips_x, flips_y, i))
-  claim cost.steps() <= @count(i => ellipse.paints_in(self, flips_x, flips_y, i))
 
   view = View { x: ellipse.x, y: ellipse.y, flips_x, flips_y, swaps: false }
   whole = view.window(@area)

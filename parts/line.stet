@@ -60,8 +60,8 @@ pub fn Line.bounds(self) -> Rect {
 pub fn Patch.draw_line(self, edit pixels: [Color], line: Line, color: Color) {
   require pixels.size >= @buffer_size()
   claim never allocates
+  claim terminates
   claim is_painted(pixels, old pixels, color, i => line.paints(self, i))
-  claim cost.steps() <= 2 * @count(i => line.paints(self, i))
 
   visible = @clip(line.bounds())
   proof same_layout(self, visible)

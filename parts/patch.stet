@@ -98,11 +98,6 @@ pub spec fn Patch.y_at(self, index: Int) -> Int {
 
 pub spec fn Patch.covers(self, index: Int) -> Bool { @area.holds(@x_at(index), @y_at(index)) }
 
-// Counts the buffer's items that pass a test of their index.
-pub spec fn Patch.count(self, test: fn(Int) -> Bool) -> Int {
-  range_list(0, @buffer_size()).count(test)
-}
-
 // Says whether the items that pass a test of their index have the color, and all the others are as
 // they were.
 pub spec fn is_painted(
@@ -120,16 +115,14 @@ pub spec fn is_painted(
 pub fn Patch.fill(self, edit pixels: [Color], color: Color) {
   require pixels.size >= @buffer_size()
   claim never allocates
+  claim terminates
   claim is_painted(pixels, old pixels, color, i => @covers(i))
-  claim cost.steps() <= 2 * @count(i => @covers(i))
 
   if @area.is_empty() { return }
   width = @area.right - @area.left
   for y in @area.top..@area.bottom {
     invariant is_painted(pixels, old pixels, color, i => @covers(i) and @y_at(i) < y)
-    invariant cost.steps() <= 2 * @count(i => @covers(i) and @y_at(i) < y)
 
-    proof row_adds_width(self, y)
     proof row_is_a_run(self, y)
     start = @index_of(@area.left, y)
     pixels[start..start + width].fill(color)

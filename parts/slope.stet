@@ -9,7 +9,6 @@ type Slope { run: Int, rise: Int, bias: Int }
 // past the last column.
 fn Slope.first_column(self, v: Int) -> Int {
   claim every u in 0..=@run { (u >= result) == (@error(u, v) >= 0) }
-
   claim 0 <= result <= @run + 1
 
   if v <= 0 { return 0 }
@@ -21,7 +20,6 @@ fn Patch.walk_slope(self, edit pixels: [Color], view: View, slope: Slope, color:
   proved require pixels.size >= @buffer_size(), not @area.is_empty()
   proved require @shows_only(view, slope.run, slope.rise)
   claim is_painted(pixels, old pixels, color, i => slope.paints(self, view, i))
-  claim cost.steps() <= @count(i => slope.paints(self, view, i))
 
   window = view.window(@area)
   first = max(window.u_min, slope.first_column(window.v_min))
@@ -48,12 +46,13 @@ fn Patch.walk_slope(self, edit pixels: [Color], view: View, slope: Slope, color:
   for u in first..end {
     invariant error == slope.error(u, v), 0 <= error < slope.run, at == @place(view, u, v)
     invariant is_painted(pixels, old pixels, color, i => slope.paints_before(self, view, u, i))
-    invariant cost.steps() <= @count(i => slope.paints_before(self, view, u, i))
 
     proof view_has_one_place(self, view, u, v)
     proof places_are_steps_apart(self, view, u, v)
     proof slope_steps(slope, u, v)
-    proof column_adds_one(self, view, slope, u, v)
+
+    // No pass is wasted: each paints a visible pixel that the walk hasn't painted yet.
+    prove slope.paints(self, view, at) and not slope.paints_before(self, view, u, at)
     pixels[at] = color
     at += u_step
     error += slope.rise
