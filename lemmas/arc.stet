@@ -96,7 +96,6 @@ proof fn arc_is_curve(arc: Arc, u: Int, v: Int) {
 
   if u < 0 or v < 0 { return }
   spec centre = arc.error(2 * u, 2 * v)
-  error_grows(arc, 2 * u, 2 * v - 1, 2 * u, 2 * v)
   error_grows(arc, 2 * u - 1, 2 * v, 2 * u, 2 * v)
 }
 

@@ -58,19 +58,6 @@ proof fn pixel_has_one_place(patch: Patch, x: Int, y: Int) {
   }
 }
 
-proof fn row_is_a_run(patch: Patch, y: Int) {
-  require patch.area.holds(patch.area.left, y)
-
-  spec start = patch.index_for(patch.area.left, y)
-  spec end = start + patch.area.right - patch.area.left
-  claim 0 <= start, end <= patch.buffer_size()
-  claim every i: Int {
-    if i >= 0 and patch.covers(i) and patch.y_at(i) == y { start <= i < end }
-  }
-
-  claim every i in start..end { patch.covers(i) and patch.y_at(i) == y }
-}
-
 proof fn same_layout(patch: Patch, other: Patch) {
   require patch.frame == other.frame, patch.stride == other.stride
   claim every i: Int { patch.x_at(i) == other.x_at(i) }

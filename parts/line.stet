@@ -66,13 +66,7 @@ pub fn Patch.draw_line(self, edit pixels: [Color], line: Line, color: Color) {
   visible = @clip(line.bounds())
   proof same_layout(self, visible)
   if visible.area.is_empty() { return }
-  if line.y0 == line.y1 {
-    prove every x: Int, y: Int {
-      if visible.area.holds(x, y) { line.lights(x, y) }
-    }
-
-    return visible.fill(edit pixels, color)
-  }
+  if line.y0 == line.y1 { return visible.fill(edit pixels, color) }
 
   // Walk along the longer axis, in the direction that it grows.
   is_steep = (line.y1 - line.y0).abs() > (line.x1 - line.x0).abs()

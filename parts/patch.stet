@@ -123,7 +123,6 @@ pub fn Patch.fill(self, edit pixels: [Color], color: Color) {
   for y in @area.top..@area.bottom {
     invariant is_painted(pixels, old pixels, color, i => @covers(i) and @y_at(i) < y)
 
-    proof row_is_a_run(self, y)
     start = @index_of(@area.left, y)
     pixels[start..start + width].fill(color)
   }

@@ -29,8 +29,8 @@ fn Patch.walk_slope(self, edit pixels: [Color], view: View, slope: Slope, color:
       window.holds(u, v) == (first <= u < end)
     }
   } by {
-    rows_are_in_order(slope, u, v, window.v_min)
-    rows_are_in_order(slope, u, v, window.v_max + 1)
+    rows_are_in_order(slope, u, v, window.v_min)      // Where the line enters the window
+    rows_are_in_order(slope, u, v, window.v_max + 1)  // Where it leaves
   }
 
   if first >= end { return }
@@ -39,7 +39,6 @@ fn Patch.walk_slope(self, edit pixels: [Color], view: View, slope: Slope, color:
   var error = progress % slope.run
   first_v = progress / slope.run
   prove error == slope.error(first, first_v), slope.lights(first, first_v)
-  prove window.holds(first, first_v)
   var at = @index_in(view, first, first_v)
   (u_step, v_step) = @steps_in(view)
   spec var v = first_v
@@ -48,7 +47,6 @@ fn Patch.walk_slope(self, edit pixels: [Color], view: View, slope: Slope, color:
     invariant is_painted(pixels, old pixels, color, i => slope.paints_before(self, view, u, i))
 
     proof view_has_one_place(self, view, u, v)
-    proof places_are_steps_apart(self, view, u, v)
     proof slope_steps(slope, u, v)
 
     // No pass is wasted: each paints a visible pixel that the walk hasn't painted yet.
