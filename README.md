@@ -35,7 +35,7 @@ The demo animates a steam locomotive's three gauges in that way, and saves the l
 - A pixel is a u32, with its channels in any order, and drawing overwrites it. Rows run from the top down. A `Rect` leaves out its right and bottom edges.
 - `Patch(frame)` says which pixels your buffer holds: the screen, or a tile from anywhere in the plane. If its rows are padded, write `Patch(frame, stride: n)`, with n in pixels. `clip` narrows a patch to any rectangle.
 - Coordinates run from -1,000,000,000 to 1,000,000,000, radii from 0 to 500,000, and a stride from the frame's width to 2,000,000,001. `Line`, `Ellipse` and `Patch` fail with `OutOfRange` for anything else.
-- A buffer that's shorter than `buffer_size()` is a bug in the caller, and panics before anything is drawn. That's checked on every call.
+- A buffer that's shorter than `buffer_size()` is a bug in the caller, and panics before anything is drawn. That's checked on every call. So is the pixel that you give `index_of(x, y)`, which has to be in the frame.
 
 ## Which pixels
 - **A line** includes both ends. It has the nearest pixel in each column, or in each row if it's taller than it's wide. A tie goes down or to the right, so it doesn't matter which end comes first.
