@@ -4,8 +4,6 @@ import arrays
 import patchdraw { Color, Ellipse, Line, Patch, Rect, max_coordinate, max_radius }
 import random
 
-const width = 1920
-const height = 1080
 const twitches = 1_000_000
 const twitches_per_redraw = 1000
 const tiles = 1_000_000
@@ -107,9 +105,8 @@ fn mixed(sum: u64, pixels: [Color]) -> u64 {
   result
 }
 
-fn time_cab(edit rng: random.Rng) -> u64 {
+fn time_cab(screen: Patch, edit rng: random.Rng) -> u64 {
   gauges = cab_gauges(edit rng)
-  screen = Patch(Rect(0, 0, width, height))
   var pixels = List.filled(screen.buffer_size(), background), sum: u64 = 0
   var twitching = 0s, redrawing = 0s
   for round in 0..twitches / twitches_per_redraw {
@@ -196,7 +193,10 @@ fn time_tiles(edit rng: random.Rng) -> u64 {
 }
 
 fn main() {
+  // A display only learns its size as it runs, so the compiler mustn't be able to fold it in.
+  size = Env.args().filter_map(arg => arg.to_int())
+  screen = Patch(Rect(0, 0, size.get(0) else 1920, size.get(1) else 1080))
   var rng = random.new(1)
-  Console.print("cab {time_cab(edit rng).hex(16)}")
+  Console.print("cab {time_cab(screen, edit rng).hex(16)}")
   Console.print("tiles {time_tiles(edit rng).hex(16)}")
 }
