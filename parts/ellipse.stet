@@ -60,10 +60,22 @@ pub fn Ellipse.bounds(self) -> Rect {
 }
 
 // Paints the ellipse's pixels that are in this patch.
-pub fn Patch.draw_ellipse(self, edit pixels: [Color], ellipse: Ellipse, color: Color) {
+pub inline fn Patch.draw_ellipse(self, edit pixels: [Color], ellipse: Ellipse, color: Color) {
   require pixels.size >= @buffer_size()
   claim never allocates
   claim terminates
+  tested claim is_painted(pixels, old pixels, color, i => ellipse.paints(self, i))
+
+  // These are how far the patch's nearest and farthest columns and rows are from the centre.
+  (a, b) = (ellipse.x_radius, ellipse.y_radius)
+  (left, right) = (ellipse.x - @area.left, @area.right - 1 - ellipse.x)
+  (top, bottom) = (ellipse.y - @area.top, @area.bottom - 1 - ellipse.y)
+  if min(left, right) < -a or min(top, bottom) < -b { return }
+  @draw_near_ellipse(edit pixels, ellipse, color)
+}
+
+fn Patch.draw_near_ellipse(self, edit pixels: [Color], ellipse: Ellipse, color: Color) {
+  proved require pixels.size >= @buffer_size()
   claim is_painted(pixels, old pixels, color, i => ellipse.paints(self, i))
 
   visible = @clip(ellipse.bounds())

@@ -57,10 +57,20 @@ pub fn Line.bounds(self) -> Rect {
 }
 
 // Paints the line's pixels that are in this patch.
-pub fn Patch.draw_line(self, edit pixels: [Color], line: Line, color: Color) {
+pub inline fn Patch.draw_line(self, edit pixels: [Color], line: Line, color: Color) {
   require pixels.size >= @buffer_size()
   claim never allocates
   claim terminates
+  tested claim is_painted(pixels, old pixels, color, i => line.paints(self, i))
+
+  // Most of a scene's lines are nowhere near a small patch, and cost their caller only these tests.
+  if max(line.x0, line.x1) < @area.left or min(line.x0, line.x1) >= @area.right { return }
+  if max(line.y0, line.y1) < @area.top or min(line.y0, line.y1) >= @area.bottom { return }
+  @draw_near_line(edit pixels, line, color)
+}
+
+fn Patch.draw_near_line(self, edit pixels: [Color], line: Line, color: Color) {
+  proved require pixels.size >= @buffer_size()
   claim is_painted(pixels, old pixels, color, i => line.paints(self, i))
 
   visible = @clip(line.bounds())

@@ -12,10 +12,13 @@ pub type Patch {
   // How many items of the buffer there are from one row's start to the next's.
   pub readonly stride: Int,
 }
-  claim 1 <= @stride <= max_stride, @frame.right - @frame.left <= @stride
-  claim -max_coordinate <= @frame.left <= @area.left <= @area.right <= @frame.right
-  claim -max_coordinate <= @frame.top <= @area.top <= @area.bottom <= @frame.bottom
-  claim @frame.right <= max_coordinate + 1, @frame.bottom <= max_coordinate + 1
+  // A build drops overflow guards on the strength of a `where`, but not of a claim.
+  where -max_coordinate <= frame.left <= area.left <= area.right <= frame.right,
+    -max_coordinate <= frame.top <= area.top <= area.bottom <= frame.bottom,
+    frame.right <= max_coordinate + 1,
+    frame.bottom <= max_coordinate + 1,
+    1 <= stride <= max_stride,
+    frame.right - frame.left <= stride
 
 // Returns the patch that covers a whole buffer. The frame says which pixels the buffer holds, so it
 // can be the screen or a tile from anywhere in the plane. Give a stride if the rows are padded.
@@ -68,8 +71,9 @@ pub fn Patch.clip(self, rect: Rect) -> Patch {
 }
 
 // Returns the least size of a buffer for this frame. Its last row needs no padding.
-pub fn Patch.buffer_size(self) -> Int {
-  if @frame.is_empty() { 0 } else { @index_of(@frame.right - 1, @frame.bottom - 1) + 1 }
+pub inline fn Patch.buffer_size(self) -> Int {
+  (width, height) = (@frame.right - @frame.left, @frame.bottom - @frame.top)
+  if min(width, height) == 0 { 0 } else { (height - 1) * @stride + width }
 }
 
 // Returns where a pixel of the frame is in the buffer.
