@@ -6,7 +6,14 @@ pub module
 // Every index, sum and product has to be proved safe, so no shape that is accepted can overflow.
 must not panic
 
-part parts/rect, parts/patch, parts/view, parts/line, parts/slope, parts/ellipse, parts/arc
+part parts/rect
+part parts/patch
+part parts/fill
+part parts/view
+part parts/line
+part parts/slope
+part parts/ellipse
+part parts/arc
 part lemmas/layout, lemmas/slope, lemmas/arc
 
 // A line's error term multiplies its width by its height. At this limit that's 4 * 10^18, which

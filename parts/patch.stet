@@ -114,20 +114,3 @@ pub spec fn is_painted(
     pixels[i] == if test(i) { color } else { before[i] }
   }
 }
-
-// Paints the whole patch, as to clear it before a redraw.
-pub fn Patch.fill(self, edit pixels: [Color], color: Color) {
-  require pixels.size >= @buffer_size()
-  claim never allocates
-  claim terminates
-  claim is_painted(pixels, old pixels, color, i => @covers(i))
-
-  if @area.is_empty() { return }
-  width = @area.right - @area.left
-  for y in @area.top..@area.bottom {
-    invariant is_painted(pixels, old pixels, color, i => @covers(i) and @y_at(i) < y)
-
-    start = @index_of(@area.left, y)
-    pixels[start..start + width].fill(color)
-  }
-}

@@ -1,0 +1,58 @@
+part of patchdraw
+
+// How many pixels there are in one vector store, and in a cache line.
+const block = 8
+const cache_line = 16
+
+// A tile with no more pixels than this is probably in the cache already.
+const small_tile = 16_384
+
+// Paints the whole patch, as to clear it before a redraw.
+pub simd fn Patch.fill(self, edit pixels: [Color], color: Color) {
+  require pixels.size >= @buffer_size()
+  claim never allocates
+  claim terminates
+  tested claim is_painted(pixels, old pixels, color, i => @covers(i))
+
+  if @area.is_empty() { return }
+  (width, height) = (@area.right - @area.left, @area.bottom - @area.top)
+  first = @index_of(@area.left, @area.top)
+  if width == @stride and cache_line <= width * height <= small_tile {
+    return fill_run(edit pixels[first..first + width * height], none, color)
+  }
+
+  // A screen is larger than the cache, and the processor doesn't fetch a patch's next rows by
+  // itself, since each is in another page.
+  rows_ahead = if width > 256 { 1 } else { 4 }
+  for y in 0..height {
+    start = first + y * @stride
+    ahead = if y + rows_ahead < height { rows_ahead * @stride } else { 0 }
+    if width >= block {
+      fill_run(edit pixels[start..start + width], ahead, color)
+    } else {
+      pixels.prefetch(start + ahead)
+      for x in 0..width { pixels[start + x] = color }
+    }
+  }
+}
+
+// Paints a run of pixels, and prefetches the run that starts `ahead` items after it. The last
+// stores overlap the ones before, so that no pixels are left to do one at a time.
+inline fn fill_run(edit run: [Color], ahead: Int?, color: Color) {
+  require run.size >= block
+
+  var x = 0
+  while x < run.size - cache_line {
+    if ahead is some(offset) { run.prefetch(offset + x) }
+    for k in 0..cache_line { run[x + k] = color }
+    x += cache_line
+  }
+
+  if ahead is some(offset) {
+    run.prefetch(offset + x)
+    run.prefetch(offset + run.size - 1)
+  }
+
+  for k in 0..block { run[max(run.size - cache_line, 0) + k] = color }
+  for k in 0..block { run[run.size - block + k] = color }
+}
