@@ -71,35 +71,36 @@ pub inline fn Patch.draw_line(self, edit pixels: [Color], line: Line, color: Col
 
 fn Patch.draw_near_line(self, edit pixels: [Color], line: Line, color: Color) {
   proved require pixels.size >= @buffer_size()
-  claim is_painted(pixels, old pixels, color, i => line.paints(self, i))
 
-  visible = @clip(line.bounds())
-  proof same_layout(self, visible)
-  if visible.area.is_empty() { return }
-  if line.y0 == line.y1 { return visible.fill(edit pixels, color) }
+  (width, height) = (distance(line.x0, line.x1), distance(line.y0, line.y1))
+  if (height == 0) & (width >= cache_line) { return @clip(line.bounds()).fill(edit pixels, color) }
 
-  // Walk along the longer axis, in the direction that it grows.
-  is_steep = (line.y1 - line.y0).abs() > (line.x1 - line.x0).abs()
-  is_backward = if is_steep { line.y1 < line.y0 } else { line.x1 < line.x0 }
-  (x0, y0, x1, y1) = if is_backward {
-    (line.x1, line.y1, line.x0, line.y0)
+  // Walk from the first end, along the longer axis.
+  view = View {
+    x: line.x0,
+    y: line.y0,
+    flips_x: line.x1 < line.x0,
+    flips_y: line.y1 < line.y0,
+    swaps: height > width,
+  }
+
+  (bounds, length) = (line.bounds(), max(width, height))
+  if @area.contains(bounds) {
+    slope = Slope.of(view, length, min(width, height))
+    return @walk_slope(edit pixels, view, slope, 0, 0, length, color)
+  }
+
+  visible = @area.intersection(bounds)
+  if visible.is_empty() { return }
+
+  // Each call is inlined, and so gets a copy that knows which axis is the longer.
+  if view.swaps {
+    steep = View { ..view, swaps: true }
+    @cut_slope(edit pixels, steep, Slope.of(steep, height, width), steep.window(visible), color)
   } else {
-    (line.x0, line.y0, line.x1, line.y1)
+    level = View { ..view, swaps: false }
+    @cut_slope(edit pixels, level, Slope.of(level, width, height), level.window(visible), color)
   }
-
-  view = View { x: x0, y: y0, flips_x: x1 < x0, flips_y: y1 < y0, swaps: is_steep }
-  (run, rise) = if is_steep { (y1 - y0, (x1 - x0).abs()) } else { (x1 - x0, (y1 - y0).abs()) }
-
-  // A tie goes to the larger x or y, which is the smaller v if the view is flipped.
-  bias = if view.flips_x or view.flips_y { (run - 1) / 2 } else { run / 2 }
-  slope = Slope { run, rise, bias }
-  prove every x: Int, y: Int {
-    if visible.area.holds(x, y) {
-      line.lights(x, y) == slope.lights(view.u_of(x, y), view.v_of(x, y))
-    }
-  } by {
-    slope_is_line(line, view, slope, x, y)
-  }
-
-  visible.walk_slope(edit pixels, view, slope, color)
 }
+
+inline fn distance(from: Coordinate, to: Coordinate) -> Length { max(to - from, from - to) }

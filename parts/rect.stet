@@ -15,6 +15,10 @@ pub spec fn Rect.holds(self, x: Int, y: Int) -> Bool { @left <= x < @right and @
 
 pub fn Rect.is_empty(self) -> Bool { @right <= @left or @bottom <= @top }
 
+inline fn Rect.contains(self, other: Rect) -> Bool {
+  @left <= other.left and other.right <= @right and @top <= other.top and other.bottom <= @bottom
+}
+
 pub fn Rect.intersection(self, other: Rect) -> Rect {
   claim every x: Int, y: Int { result.has(x, y) == (@has(x, y) and other.has(x, y)) }
 

@@ -1,63 +1,83 @@
 part of patchdraw
 
+type Length = Int where 0 <= it <= 2 * max_coordinate
+
 // A line from (0, 0) to (run, rise), as seen in a View. Its pixel in column u is at
 // v = (u * rise + bias) / run, and the remainder of that division is Bresenham's error term.
-type Slope { run: Int, rise: Int, bias: Int }
-  claim 0 <= @rise <= @run <= 2 * max_coordinate, 0 <= @bias < @run
+type Slope { run: Length, rise: Length, bias: Length } where rise <= run, bias < run
 
-// Returns the first column whose pixel is in row v or a later one. Past the last row, that's one
-// past the last column.
-fn Slope.first_column(self, v: Int) -> Int {
-  claim every u in 0..=@run { (u >= result) == (@error(u, v) >= 0) }
-  claim 0 <= result <= @run + 1
+inline fn Slope.of(view: View, length: Length, rise: Length) -> Slope {
+  require rise <= length
 
-  if v <= 0 { return 0 }
-  if v > @rise { return @run + 1 }
-  (v * @run - @bias).ceil_div(@rise)
+  // A single pixel is the start of a level line.
+  run = max(length, 1)
+
+  // A tie goes to the larger x or y, which is the smaller v if that axis is flipped.
+  Slope { run, rise, bias: (run - Int(view.flips_v())) >> 1 }
 }
 
-fn Patch.walk_slope(self, edit pixels: [Color], view: View, slope: Slope, color: Color) {
-  proved require pixels.size >= @buffer_size(), not @area.is_empty()
-  proved require @shows_only(view, slope.run, slope.rise)
-  claim is_painted(pixels, old pixels, color, i => slope.paints(self, view, i))
+// Returns the error term at any pixel. It's from 0 to run - 1 if the pixel is on the line.
+inline fn Slope.error_at(self, u: Length, v: Length) -> Int { u * @rise + @bias - v * @run }
 
-  window = view.window(@area)
-  first = max(window.u_min, slope.first_column(window.v_min))
-  end = min(window.u_max + 1, slope.first_column(window.v_max + 1))
-  prove every u: Int, v: Int {
-    if window.u_min <= u <= window.u_max and slope.lights(u, v) {
-      window.holds(u, v) == (first <= u < end)
-    }
-  } by {
-    rows_are_in_order(slope, u, v, window.v_min)      // Where the line enters the window
-    rows_are_in_order(slope, u, v, window.v_max + 1)  // Where it leaves
+// Paints the part of the line that's in a window, after working out where it enters and leaves.
+inline fn Patch.cut_slope(
+  self,
+  edit pixels: [Color],
+  view: View,
+  slope: Slope,
+  window: Window,
+  color: Color,
+) {
+  // From the window's first corner, the line gains `climb` across the window, and would have to
+  // gain `room` to get beyond its last row.
+  error = slope.error_at(window.u_min, window.v_min)
+  climb = (window.u_max - window.u_min) * slope.rise
+  room = (window.v_max - window.v_min + 1) * slope.run - error
+  if room <= 0 or error + climb < 0 { return }
+
+  last = if climb < room { window.u_max } else { window.u_min + quotient(room - 1, slope.rise) }
+  var u = window.u_min, v = window.v_min
+  if error < 0 {
+    u += quotient(-error - 1, slope.rise) + 1
+  } else if error >= slope.run {
+    v += quotient(error, slope.run)
   }
 
-  if first >= end { return }
+  @walk_slope(edit pixels, view, slope, u, v, last, color)
+}
 
-  progress = first * slope.rise + slope.bias
-  var error = progress % slope.run
-  first_v = progress / slope.run
-  prove error == slope.error(first, first_v), slope.lights(first, first_v)
-  var at = @index_in(view, first, first_v)
+// Many processors divide 32-bit numbers about three times as fast as 64-bit ones.
+inline fn quotient(n: Int, divisor: Length) -> Int {
+  require n >= 0, divisor >= 1
+
+  if u32.of(n) is some(small) { small / u32(divisor) } else { n / divisor }
+}
+
+// Paints the line from its pixel (first_u, first_v) to the column last_u.
+inline fn Patch.walk_slope(
+  self,
+  edit pixels: [Color],
+  view: View,
+  slope: Slope,
+  first_u: Length,
+  first_v: Length,
+  last_u: Length,
+  color: Color,
+) {
   (u_step, v_step) = @steps_in(view)
-  spec var v = first_v
-  for u in first..end {
-    invariant error == slope.error(u, v), 0 <= error < slope.run, at == @place(view, u, v)
-    invariant is_painted(pixels, old pixels, color, i => slope.paints_before(self, view, u, i))
+  var at = @index_in(view, first_u, first_v), steps_left = last_u - first_u
 
-    proof view_has_one_place(self, view, u, v)
-    proof slope_steps(slope, u, v)
-
-    // No pass is wasted: each paints a visible pixel that the walk hasn't painted yet.
-    prove slope.paints(self, view, at) and not slope.paints_before(self, view, u, at)
+  // The error term is kept less `run`, so that its sign says when v grows.
+  var error = slope.error_at(first_u, first_v) - slope.run
+  (diagonal_step, diagonal_rise) = (u_step + v_step, slope.rise - slope.run)
+  loop {
     pixels[at] = color
-    at += u_step
-    error += slope.rise
-    if error >= slope.run {
-      error -= slope.run
-      at += v_step
-      spec v += 1
-    }
+
+    // Both moves are worked out, so that choosing one takes no branch.
+    diagonal = (at + diagonal_step, error + diagonal_rise)
+    (at, error) = (at + u_step, error + slope.rise)
+    if error >= 0 { (at, error) = diagonal }
+    steps_left -= 1
+    if steps_left < 0 { break }
   }
 }

@@ -7,6 +7,10 @@ type View { x: Coordinate, y: Coordinate, flips_x: Bool, flips_y: Bool, swaps: B
 // A rectangle on a view's axes. It includes all four of its edges.
 type Window { u_min: Int, u_max: Int, v_min: Int, v_max: Int }
 
+inline fn View.flips_v(self) -> Bool {
+  if @swaps { @flips_x } else { @flips_y }
+}
+
 inline fn View.window(self, area: Rect) -> Window {
   (x_min, x_max) = offsets(area.left, area.right, @x, @flips_x)
   (y_min, y_max) = offsets(area.top, area.bottom, @y, @flips_y)
@@ -31,7 +35,7 @@ inline fn Patch.index_in(self, view: View, u: Int, v: Int) -> Int {
   (across, down) = if view.swaps { (v, u) } else { (u, v) }
   x = if view.flips_x { view.x - across } else { view.x + across }
   y = if view.flips_y { view.y - down } else { view.y + down }
-  @index_of(x, y)
+  (y - @frame.top) * @stride + (x - @frame.left)
 }
 
 // Returns how far that index moves when u grows by 1, and when v does.

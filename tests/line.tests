@@ -44,6 +44,12 @@ test "every short line matches the whole line in every patch" {
   }
 }
 
+test "a line that's wholly in the patch matches the whole line" {
+  screen = Patch(Rect(-18, -18, 19, 19), stride: 40)
+  line = Line(1, 0, each(-18..=18), each(-17, -16, -6, -1, 0, 1, 4, 15, 18))
+  expect drawn(screen, line) == inked(screen, screen.frame, whole_line(line))
+}
+
 test "any patch matches the whole line" (from: (Small, Small), to: (i8, i8), clip: SmallRect) {
   screen = Patch(Rect(-30, -25, 30, 35), stride: 64)
   line = Line(from.0, from.1, to.0, to.1)
@@ -64,8 +70,10 @@ fn check_tiles_along(line: Line) {
 
 test "a tile of a huge line is exact" (seed: u64) {
   var rng = random.new(seed)
-  ends = List.filled_by(4, _ => rng.below(2 * max_coordinate + 1) - max_coordinate)
-  check_tiles_along(Line(ends[0], ends[1], ends[2], ends[3]))
+  for reach in [max_coordinate, max_coordinate >> rng.below(28)] {
+    ends = List.filled_by(4, _ => rng.below(2 * reach + 1) - reach)
+    check_tiles_along(Line(ends[0], ends[1], ends[2], ends[3]))
+  }
 }
 
 test "a tile of a line between the range's edges is exact" {
