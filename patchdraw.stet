@@ -13,7 +13,7 @@ part parts/view
 part parts/line
 part parts/slope
 part parts/ellipse
-part parts/arc
+part parts/arc, parts/entry
 part lemmas/layout, lemmas/slope, lemmas/arc
 
 // A line's error term multiplies its width by its height. At this limit that's 4 * 10^18, which

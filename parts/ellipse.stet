@@ -66,7 +66,7 @@ pub inline fn Patch.draw_ellipse(self, edit pixels: [Color], ellipse: Ellipse, c
   claim terminates
   tested claim is_painted(pixels, old pixels, color, i => ellipse.paints(self, i))
 
-  // These are how far the patch's nearest and farthest columns and rows are from the centre.
+  // These are how far the patch's outermost columns and rows reach from the centre.
   (a, b) = (ellipse.x_radius, ellipse.y_radius)
   (left, right) = (ellipse.x - @area.left, @area.right - 1 - ellipse.x)
   (top, bottom) = (ellipse.y - @area.top, @area.bottom - 1 - ellipse.y)
@@ -76,20 +76,23 @@ pub inline fn Patch.draw_ellipse(self, edit pixels: [Color], ellipse: Ellipse, c
 
 fn Patch.draw_near_ellipse(self, edit pixels: [Color], ellipse: Ellipse, color: Color) {
   proved require pixels.size >= @buffer_size()
-  claim is_painted(pixels, old pixels, color, i => ellipse.paints(self, i))
 
-  visible = @clip(ellipse.bounds())
-  proof same_layout(self, visible)
-  if visible.area.is_empty() { return }
-  if ellipse.x_radius == 0 or ellipse.y_radius == 0 { return visible.fill(edit pixels, color) }
+  (a, b) = (ellipse.x_radius, ellipse.y_radius)
+  if a == 0 or b == 0 { return @clip(ellipse.bounds()).fill(edit pixels, color) }
 
-  visible.draw_quarter(edit pixels, ellipse, false, false, color)
-  visible.draw_quarter(edit pixels, ellipse, true, false, color)
-  visible.draw_quarter(edit pixels, ellipse, false, true, color)
-  visible.draw_quarter(edit pixels, ellipse, true, true, color)
+  // A patch of a dial is usually inside its rim.
+  arc = Arc { a, b }
+  (left, right) = (ellipse.x - @area.left, @area.right - 1 - ellipse.x)
+  (top, bottom) = (ellipse.y - @area.top, @area.bottom - 1 - ellipse.y)
+  if arc.surrounds(max(left, right), max(top, bottom)) { return }
+
+  if bottom >= 0 and right >= 0 { @draw_quarter(edit pixels, ellipse, false, false, color) }
+  if bottom >= 0 and left > 0 { @draw_quarter(edit pixels, ellipse, true, false, color) }
+  if top > 0 and right >= 0 { @draw_quarter(edit pixels, ellipse, false, true, color) }
+  if top > 0 and left > 0 { @draw_quarter(edit pixels, ellipse, true, true, color) }
 }
 
-inline fn Patch.draw_quarter(
+fn Patch.draw_quarter(
   self,
   edit pixels: [Color],
   ellipse: Ellipse,
@@ -97,32 +100,20 @@ inline fn Patch.draw_quarter(
   flips_y: Bool,
   color: Color,
 ) {
-  proved require pixels.size >= @buffer_size(), ellipse.x_radius >= 1, ellipse.y_radius >= 1
-  proved require @area.intersection(ellipse.bounds()) == @area, not @area.is_empty()
-  claim is_painted(pixels, old pixels, color, i => ellipse.paints_in(self, flips_x, flips_y, i))
-
   view = View { x: ellipse.x, y: ellipse.y, flips_x, flips_y, swaps: false }
   whole = view.window(@area)
+  arc = Arc { a: ellipse.x_radius, b: ellipse.y_radius }
 
   // The centre's column and row belong to the quarters that aren't flipped.
   window = Window {
-    ..whole,
     u_min: max(whole.u_min, Int(flips_x)),
+    u_max: min(whole.u_max, arc.a),
     v_min: max(whole.v_min, Int(flips_y)),
+    v_max: min(whole.v_max, arc.b),
   }
 
   if window.u_min > window.u_max or window.v_min > window.v_max { return }
-  arc = Arc { a: ellipse.x_radius, b: ellipse.y_radius }
-  prove every x: Int, y: Int {
-    if window.holds(view.u_of(x, y), view.v_of(x, y)) {
-      ellipse.lights(x, y) == arc.lights(view.u_of(x, y), view.v_of(x, y))
-    }
-  } by {
-    arc_is_curve(arc, view.u_of(x, y), view.v_of(x, y))
-  }
-
-  proof past_spreads(arc, window.u_min, window.v_min)
-  proof short_spreads(arc, window.u_max, window.v_max)
-  if arc.is_past(window.u_min, window.v_min) or arc.is_short(window.u_max, window.v_max) { return }
-  @walk_arc(edit pixels, view, window, arc, color)
+  first = arc.entry(window.u_min, window.v_max)
+  if first.u > window.u_max or first.v < window.v_min { return }
+  @walk_arc(edit pixels, view, window, arc, first, color)
 }

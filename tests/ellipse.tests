@@ -138,6 +138,22 @@ test "a tile of the largest and thinnest ellipses is exact, at the range's corne
   check_tiles_around(ellipse, x_side, y_side)
 }
 
+// In these columns the curve is so near half way between two pixels that F64 picks the wrong one.
+test "a tile is exact where floats can't tell where the outline enters it" {
+  (a, b, u) =
+    each((397_780, 330_411, 126_910), (344_811, 250_209, 240_587), (447_226, 341_814, 109_353))
+
+  v = nearest_height(a, b, u)
+  (ellipse, frame) = each(
+    (Ellipse(0, 0, a, b), Rect(u, v - 3, u + 4, v + 4)),
+    (Ellipse(0, 0, b, a), Rect(v - 3, u - 3, v + 4, u + 1)),
+  )
+
+  tile = Patch(frame)
+  points = points_in(frame).filter(((x, y)) => is_on_ellipse(ellipse, x, y))
+  expect drawn(tile, ellipse) == inked(tile, frame, points)
+}
+
 test "a centre or a radius that's out of range is refused" {
   far = each(max_coordinate + 1, -max_coordinate - 1, Int.min_value())
   expect Ellipse(far, 0, 1, 1) fails :coordinate(_)
