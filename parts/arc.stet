@@ -63,43 +63,3 @@ inline fn Arc.surrounds(self, u: Int, v: Int) -> Bool {
   (across, down, whole) = (@b * (2 * u + 1), @a * (2 * v + 1), 2 * @a * @b)
   across * across + down * down <= whole * whole
 }
-
-inline fn Patch.walk_arc(
-  self,
-  edit pixels: [Color],
-  view: View,
-  window: Window,
-  arc: Arc,
-  first: Spot,
-  color: Color,
-) {
-  (aa, bb) = (arc.a * arc.a, arc.b * arc.b)
-  (u_step, v_step) = @steps_in(view)
-  var u: Int = first.u, v: Int = first.v, at = @index_in(view, u, v)
-
-  // The error term is kept for the corner that the pixel shares with the three that could be next.
-  // Half a pixel back from there, it's lower by u_slope along u, and higher by v_slope along v.
-  var error = arc.error_near(first, 1, -1)
-  var u_slope = bb * (4 * u + 1), v_slope = aa * (4 * v - 1)
-  while u <= window.u_max and v >= window.v_min {
-    pixels[at] = color
-
-    // The path takes (u + 1, v) unless that's past the arc, or (u, v - 1) unless that's short of
-    // it, or else the diagonal.
-    moves_v = error + min(u_slope + 2 * bb, v_slope) > 0
-    moves_u = not moves_v or error <= min(u_slope, v_slope - 2 * aa)
-    if moves_u {
-      u += 1
-      at += u_step
-      error += 2 * u_slope + 6 * bb
-      u_slope += 4 * bb
-    }
-
-    if moves_v {
-      v -= 1
-      at -= v_step
-      error -= 2 * v_slope - 6 * aa
-      v_slope -= 4 * aa
-    }
-  }
-}

@@ -115,5 +115,5 @@ fn Patch.draw_quarter(
   if window.u_min > window.u_max or window.v_min > window.v_max { return }
   first = arc.entry(window.u_min, window.v_max)
   if first.u > window.u_max or first.v < window.v_min { return }
-  @walk_arc(edit pixels, view, window, arc, first, color)
+  Quarter { patch: self, arc, view, window }.walk(edit pixels, first, color)
 }

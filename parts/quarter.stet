@@ -1,0 +1,92 @@
+// Steps along an arc's path.
+//
+// The path is flat at first, where every step moves along u, and steep at the end, where every step
+// moves along v. Each of those stretches has a loop that makes only one choice, without a branch.
+// The bend between them is usually two or three pixels.
+part of patchdraw
+
+// The part of an arc that's in a window, and where that is in a patch.
+type Quarter { patch: Patch, arc: Arc, view: View, window: Window }
+
+// A pixel (u, v) of the path. The error term is kept for the corner that it shares with the three
+// that could be next, and a step along u or v adds twice that axis's slope to it.
+//
+// The slopes grow with each step, so they stand in for u and v, which there are no registers for.
+type Pen { at: Int, error: Int, u_slope: Int, v_slope: Int }
+
+inline fn Arc.u_slope_at(self, u: Radius) -> Int { @b * @b * (4 * u + 4) }
+inline fn Arc.v_slope_at(self, v: Radius) -> Int { @a * @a * (4 - 4 * v) }
+
+// Paints the path from a spot on it until it leaves the window.
+inline fn Quarter.walk(self, edit pixels: [Color], first: Spot, color: Color) {
+  var pen = Pen {
+    at: @patch.index_in(@view, first.u, first.v),
+    error: @arc.error_near(first, 1, -1),
+    u_slope: @arc.u_slope_at(first.u),
+    v_slope: @arc.v_slope_at(first.v),
+  }
+
+  (aa, bb) = (@arc.a * @arc.a, @arc.b * @arc.b)
+  while pen.u_slope + pen.v_slope <= aa + bb {
+    invariant @is_small(pen)
+
+    pixels[pen.at] = color
+    lower = @moved_v(pen)
+    pen = @moved_u(if pen.error + pen.u_slope > bb { lower } else { pen })
+    if @has_left(pen) { return }
+  }
+
+  while pen.u_slope + pen.v_slope < 5 * aa + 3 * bb {
+    invariant @is_small(pen)
+    decreases max_term - pen.u_slope - pen.v_slope
+
+    pixels[pen.at] = color
+
+    // The path takes (u + 1, v) unless that's past the arc, or (u, v - 1) unless that's short of
+    // it, or else the diagonal.
+    moves_v = pen.error > max(bb - pen.u_slope, pen.v_slope - 3 * aa)
+    moves_u = not moves_v or pen.error <= min(aa - pen.v_slope, pen.u_slope - 3 * bb)
+    if moves_u { pen = @moved_u(pen) }
+    if moves_v { pen = @moved_v(pen) }
+    if @has_left(pen) { return }
+  }
+
+  loop {
+    invariant @is_small(pen), pen.u_slope + pen.v_slope >= 5 * aa + 3 * bb
+
+    pixels[pen.at] = color
+    further = @moved_u(pen)
+    pen = @moved_v(if pen.error + pen.v_slope <= aa { further } else { pen })
+    if @has_left(pen) { return }
+  }
+}
+
+// These bounds are loose, but simple enough for a build to prove, so that the loops need no
+// overflow guards.
+spec fn Quarter.is_small(self, pen: Pen) -> Bool {
+  0 <= pen.u_slope <= max_term / 4
+    and -max_term / 4 <= pen.v_slope <= 4 * @arc.a * @arc.a
+    and -2 * max_term <= pen.error <= 3 * max_term + pen.u_slope + 2 * pen.v_slope
+}
+
+inline fn Quarter.has_left(self, pen: Pen) -> Bool {
+  pen.u_slope > @arc.u_slope_at(@window.u_max) or pen.v_slope > @arc.v_slope_at(@window.v_min)
+}
+
+inline fn Quarter.moved_u(self, pen: Pen) -> Pen {
+  Pen {
+    ..pen,
+    at: pen.at + @patch.steps_in(@view).0,
+    error: pen.error + 2 * pen.u_slope,
+    u_slope: pen.u_slope + 4 * @arc.b * @arc.b,
+  }
+}
+
+inline fn Quarter.moved_v(self, pen: Pen) -> Pen {
+  Pen {
+    ..pen,
+    at: pen.at - @patch.steps_in(@view).1,
+    error: pen.error + 2 * pen.v_slope,
+    v_slope: pen.v_slope + 4 * @arc.a * @arc.a,
+  }
+}
