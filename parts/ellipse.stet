@@ -86,10 +86,22 @@ fn Patch.draw_near_ellipse(self, edit pixels: [Color], ellipse: Ellipse, color: 
   (top, bottom) = (ellipse.y - @area.top, @area.bottom - 1 - ellipse.y)
   if arc.surrounds(max(left, right), max(top, bottom)) { return }
 
+  if min(left, right) >= a and min(top, bottom) >= b {
+    return @draw_whole(edit pixels, ellipse, color)
+  }
+
   if bottom >= 0 and right >= 0 { @draw_quarter(edit pixels, ellipse, false, false, color) }
   if bottom >= 0 and left > 0 { @draw_quarter(edit pixels, ellipse, true, false, color) }
   if top > 0 and right >= 0 { @draw_quarter(edit pixels, ellipse, false, true, color) }
   if top > 0 and left > 0 { @draw_quarter(edit pixels, ellipse, true, true, color) }
+}
+
+fn Patch.draw_whole(self, edit pixels: [Color], ellipse: Ellipse, color: Color) {
+  view = View { x: ellipse.x, y: ellipse.y, flips_x: false, flips_y: false, swaps: false }
+  arc = Arc { a: ellipse.x_radius, b: ellipse.y_radius }
+  window = Window { u_min: 0, u_max: arc.a, v_min: 0, v_max: arc.b }
+  tip = Spot { u: 0, v: arc.b, error: 0 }
+  Quarter { patch: self, arc, view, window, is_mirrored: true }.walk(edit pixels, tip, color)
 }
 
 fn Patch.draw_quarter(
@@ -115,5 +127,5 @@ fn Patch.draw_quarter(
   if window.u_min > window.u_max or window.v_min > window.v_max { return }
   first = arc.entry(window.u_min, window.v_max)
   if first.u > window.u_max or first.v < window.v_min { return }
-  Quarter { patch: self, arc, view, window }.walk(edit pixels, first, color)
+  Quarter { patch: self, arc, view, window, is_mirrored: false }.walk(edit pixels, first, color)
 }

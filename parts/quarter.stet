@@ -5,22 +5,25 @@
 // The bend between them is usually two or three pixels.
 part of patchdraw
 
-// The part of an arc that's in a window, and where that is in a patch.
-type Quarter { patch: Patch, arc: Arc, view: View, window: Window }
+// The part of an arc that's in a window, and where that is in a patch. If it's mirrored, the whole
+// ellipse is in the patch, and the other three quarters are painted along with it.
+type Quarter { patch: Patch, arc: Arc, view: View, window: Window, is_mirrored: Bool }
 
 // A pixel (u, v) of the path. The error term is kept for the corner that it shares with the three
 // that could be next, and a step along u or v adds twice that axis's slope to it.
 //
 // The slopes grow with each step, so they stand in for u and v, which there are no registers for.
-type Pen { at: Int, error: Int, u_slope: Int, v_slope: Int }
+type Pen { at: Int, mirror_at: Int, error: Int, u_slope: Int, v_slope: Int }
 
 inline fn Arc.u_slope_at(self, u: Radius) -> Int { @b * @b * (4 * u + 4) }
 inline fn Arc.v_slope_at(self, v: Radius) -> Int { @a * @a * (4 - 4 * v) }
 
 // Paints the path from a spot on it until it leaves the window.
 inline fn Quarter.walk(self, edit pixels: [Color], first: Spot, color: Color) {
+  at = @patch.index_in(@view, first.u, first.v)
   var pen = Pen {
-    at: @patch.index_in(@view, first.u, first.v),
+    at,
+    mirror_at: if @is_mirrored { at - 2 * first.u } else { 0 },
     error: @arc.error_near(first, 1, -1),
     u_slope: @arc.u_slope_at(first.u),
     v_slope: @arc.v_slope_at(first.v),
@@ -30,7 +33,7 @@ inline fn Quarter.walk(self, edit pixels: [Color], first: Spot, color: Color) {
   while pen.u_slope + pen.v_slope <= aa + bb {
     invariant @is_small(pen)
 
-    pixels[pen.at] = color
+    @paint(edit pixels, pen, color)
     lower = @moved_v(pen)
     pen = @moved_u(if pen.error + pen.u_slope > bb { lower } else { pen })
     if @has_left(pen) { return }
@@ -40,7 +43,7 @@ inline fn Quarter.walk(self, edit pixels: [Color], first: Spot, color: Color) {
     invariant @is_small(pen)
     decreases max_term - pen.u_slope - pen.v_slope
 
-    pixels[pen.at] = color
+    @paint(edit pixels, pen, color)
 
     // The path takes (u + 1, v) unless that's past the arc, or (u, v - 1) unless that's short of
     // it, or else the diagonal.
@@ -54,11 +57,31 @@ inline fn Quarter.walk(self, edit pixels: [Color], first: Spot, color: Color) {
   loop {
     invariant @is_small(pen), pen.u_slope + pen.v_slope >= 5 * aa + 3 * bb
 
-    pixels[pen.at] = color
+    @paint(edit pixels, pen, color)
     further = @moved_u(pen)
     pen = @moved_v(if pen.error + pen.v_slope <= aa { further } else { pen })
     if @has_left(pen) { return }
   }
+}
+
+inline fn Quarter.paint(self, edit pixels: [Color], pen: Pen, color: Color) {
+  if not @is_mirrored {
+    pixels[pen.at] = color
+    return
+  }
+
+  // Two pixels that are opposite each other have the centre's index half way between theirs.
+  sum = 2 * @patch.index_in(@view, 0, 0)
+  put(edit pixels, pen.at, color)
+  put(edit pixels, pen.mirror_at, color)
+  put(edit pixels, sum - pen.at, color)
+  put(edit pixels, sum - pen.mirror_at, color)
+}
+
+// A whole ellipse is seldom in the cache. Stores miss it one at a time, and prefetches don't.
+inline fn put(edit pixels: [Color], at: Int, color: Color) {
+  pixels.prefetch(at)
+  pixels[at] = color
 }
 
 // These bounds are loose, but simple enough for a build to prove, so that the loops need no
@@ -77,6 +100,7 @@ inline fn Quarter.moved_u(self, pen: Pen) -> Pen {
   Pen {
     ..pen,
     at: pen.at + @patch.steps_in(@view).0,
+    mirror_at: if @is_mirrored { pen.mirror_at - 1 } else { 0 },
     error: pen.error + 2 * pen.u_slope,
     u_slope: pen.u_slope + 4 * @arc.b * @arc.b,
   }
@@ -86,6 +110,7 @@ inline fn Quarter.moved_v(self, pen: Pen) -> Pen {
   Pen {
     ..pen,
     at: pen.at - @patch.steps_in(@view).1,
+    mirror_at: if @is_mirrored { pen.mirror_at - @patch.stride } else { 0 },
     error: pen.error + 2 * pen.v_slope,
     v_slope: pen.v_slope + 4 * @arc.a * @arc.a,
   }

@@ -50,6 +50,16 @@ test "every small ellipse matches the whole ellipse in every patch" {
   }
 }
 
+test "an ellipse that just fits in the patch, or just doesn't, matches the whole ellipse" {
+  radii = [1, 2, 3, 8, 21]
+  ellipse = Ellipse(3, -2, each(radii), each(radii))
+  screen = Patch(Rect(-20, -25, 26, 21), stride: 49)
+  Rect { left, top, right, bottom } = ellipse.bounds()
+  [l, t, r, b] = each([0, 0, 0, 0], [1, 0, 0, 0], [0, 1, 0, 0], [0, 0, 1, 0], [0, 0, 0, 1])
+  clip = Rect(left + l, top + t, right - r, bottom - b)
+  expect drawn(screen.clip(clip), ellipse) == inked(screen, clip, whole_ellipse(ellipse))
+}
+
 test "any patch matches the whole ellipse" (
   centre: (Small, Small),
   radii: (Extent, Extent),
