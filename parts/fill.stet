@@ -17,22 +17,28 @@ pub simd fn Patch.fill(self, edit pixels: [Color], color: Color) {
   if @area.is_empty() { return }
   (width, height) = (@area.right - @area.left, @area.bottom - @area.top)
   first = @index_of(@area.left, @area.top)
-  if width == @stride and cache_line <= width * height <= small_tile {
-    return fill_run(edit pixels[first..first + width * height], none, color)
+
+  // These are the items from the patch's first pixel to its last.
+  edit rows = pixels[first..first + (height - 1) * @stride + width]
+  if width == @stride and block <= rows.size <= small_tile {
+    return fill_run(edit rows, none, color)
   }
 
   // A screen is larger than the cache, and the processor doesn't fetch a patch's next rows by
   // itself, since each is in another page.
-  rows_ahead = if width > 256 { 1 } else { 4 }
-  for y in 0..height {
-    start = first + y * @stride
-    ahead = if y + rows_ahead < height { rows_ahead * @stride } else { 0 }
+  lead = @stride * if width > 256 { 1 } else { 4 }
+  last = rows.size - width
+  var start = 0
+  while start <= last {
+    ahead = min(lead, last - start)
     if width >= block {
-      fill_run(edit pixels[start..start + width], ahead, color)
+      fill_run(edit rows[start..start + width], ahead, color)
     } else {
-      pixels.prefetch(start + ahead)
-      for x in 0..width { pixels[start + x] = color }
+      rows.prefetch(start + ahead)
+      for x in 0..width { rows[start + x] = color }
     }
+
+    start += @stride
   }
 }
 
