@@ -66,41 +66,48 @@ pub inline fn Patch.draw_line(self, edit pixels: [Color], line: Line, color: Col
   // Most of a scene's lines are nowhere near a small patch, and cost their caller only these tests.
   if max(line.x0, line.x1) < @area.left or min(line.x0, line.x1) >= @area.right { return }
   if max(line.y0, line.y1) < @area.top or min(line.y0, line.y1) >= @area.bottom { return }
-  @draw_near_line(edit pixels, line, color)
+  if @area.contains(line.bounds()) and not line.is_long_row() {
+    (width, height) = line.extent()
+    view = line.view(height > width)
+    slope = Slope.of(view, max(width, height), min(width, height))
+    @walk_slope(edit pixels, view, slope, 0, 0, max(width, height), color)
+  } else {
+    @cut_line(edit pixels, line, color)
+  }
 }
 
-fn Patch.draw_near_line(self, edit pixels: [Color], line: Line, color: Color) {
+// Draws any line, by working out which part of it is in the patch.
+fn Patch.cut_line(self, edit pixels: [Color], line: Line, color: Color) {
   proved require pixels.size >= @buffer_size()
 
-  (width, height) = (distance(line.x0, line.x1), distance(line.y0, line.y1))
-  if (height == 0) & (width >= cache_line) { return @clip(line.bounds()).fill(edit pixels, color) }
-
-  // Walk from the first end, along the longer axis.
-  view = View {
-    x: line.x0,
-    y: line.y0,
-    flips_x: line.x1 < line.x0,
-    flips_y: line.y1 < line.y0,
-    swaps: height > width,
-  }
-
-  (bounds, length) = (line.bounds(), max(width, height))
-  if @area.contains(bounds) {
-    slope = Slope.of(view, length, min(width, height))
-    return @walk_slope(edit pixels, view, slope, 0, 0, length, color)
-  }
-
-  visible = @area.intersection(bounds)
-  if visible.is_empty() { return }
+  visible = @clip(line.bounds())
+  if visible.area.is_empty() { return }
+  if line.is_long_row() { return visible.fill(edit pixels, color) }
 
   // Each call is inlined, and so gets a copy that knows which axis is the longer.
-  if view.swaps {
-    steep = View { ..view, swaps: true }
-    @cut_slope(edit pixels, steep, Slope.of(steep, height, width), steep.window(visible), color)
+  (width, height) = line.extent()
+  if height > width {
+    view = line.view(true)
+    visible.cut_slope(edit pixels, view, Slope.of(view, height, width), color)
   } else {
-    level = View { ..view, swaps: false }
-    @cut_slope(edit pixels, level, Slope.of(level, width, height), level.window(visible), color)
+    view = line.view(false)
+    visible.cut_slope(edit pixels, view, Slope.of(view, width, height), color)
   }
 }
 
-inline fn distance(from: Coordinate, to: Coordinate) -> Length { max(to - from, from - to) }
+// Returns how far apart the ends are, across and down.
+inline fn Line.extent(self) -> (Length, Length) {
+  (max(@x1 - @x0, @x0 - @x1), max(@y1 - @y0, @y0 - @y1))
+}
+
+// Says whether the line is level, and long enough to be quicker to fill. It's a single test, since
+// a processor can't guess which short strokes are level.
+inline fn Line.is_long_row(self) -> Bool {
+  (width, height) = @extent()
+  max(cache_line - width, height) <= 0
+}
+
+// Returns the axes on which the line starts at (0, 0), and u is the longer.
+inline fn Line.view(self, is_steep: Bool) -> View {
+  View { x: @x0, y: @y0, flips_x: @x1 < @x0, flips_y: @y1 < @y0, swaps: is_steep }
+}

@@ -19,15 +19,10 @@ inline fn Slope.of(view: View, length: Length, rise: Length) -> Slope {
 // Returns the error term at any pixel. It's from 0 to run - 1 if the pixel is on the line.
 inline fn Slope.error_at(self, u: Length, v: Length) -> Int { u * @rise + @bias - v * @run }
 
-// Paints the part of the line that's in a window, after working out where it enters and leaves.
-inline fn Patch.cut_slope(
-  self,
-  edit pixels: [Color],
-  view: View,
-  slope: Slope,
-  window: Window,
-  color: Color,
-) {
+// Paints the part of the line that's in the patch, after working out where it enters and leaves.
+inline fn Patch.cut_slope(self, edit pixels: [Color], view: View, slope: Slope, color: Color) {
+  window = view.window(@area)
+
   // From the window's first corner, the line gains `climb` across the window, and would have to
   // gain `room` to get beyond its last row.
   error = slope.error_at(window.u_min, window.v_min)
