@@ -56,10 +56,7 @@ inline fn Arc.error_change(self, u: Radius, v: Radius, du: Int, dv: Int) -> Int 
   4 * du * (bb * u) + du * du * bb + 4 * dv * (aa * v) + dv * dv * aa
 }
 
-// Says whether all of a rectangle that reaches this far from the centre is short of the arc. It
-// only tries if the answer fits in an Int, which it does for any ellipse that fits on a screen.
-inline fn Arc.surrounds(self, u: Int, v: Int) -> Bool {
-  if not (0 <= u < @a <= 1 << 14 and 0 <= v < @b <= 1 << 14) { return false }
-  (across, down, whole) = (@b * (2 * u + 1), @a * (2 * v + 1), 2 * @a * @b)
-  across * across + down * down <= whole * whole
+// Says whether a point, given in half pixels, is outside the curve.
+inline fn Arc.excludes(self, half_u: Int, half_v: Int) -> Bool {
+  square(@b * half_u) + square(@a * half_v) > square(2 * @a * @b)
 }

@@ -80,15 +80,17 @@ fn Patch.draw_near_ellipse(self, edit pixels: [Color], ellipse: Ellipse, color: 
   (a, b) = (ellipse.x_radius, ellipse.y_radius)
   if a == 0 or b == 0 { return @clip(ellipse.bounds()).fill(edit pixels, color) }
 
-  // A patch of a dial is usually inside its rim.
   arc = Arc { a, b }
   (left, right) = (ellipse.x - @area.left, @area.right - 1 - ellipse.x)
   (top, bottom) = (ellipse.y - @area.top, @area.bottom - 1 - ellipse.y)
-  if arc.surrounds(max(left, right), max(top, bottom)) { return }
+  (near_u, near_v) = (-min(left, right), -min(top, bottom))
+  (far_u, far_v) = (max(left, right), max(top, bottom))
 
-  if min(left, right) >= a and min(top, bottom) >= b {
-    return @draw_whole(edit pixels, ellipse, color)
-  }
+  // A patch of a dial is usually inside its rim, and may be outside it but within its bounds.
+  if 0 <= far_u < a and 0 <= far_v < b and not arc.excludes(2 * far_u + 1, 2 * far_v + 1) { return }
+  if 0 < near_u <= a and 0 < near_v <= b and arc.excludes(2 * near_u - 1, 2 * near_v - 1) { return }
+
+  if near_u <= -a and near_v <= -b { return @draw_whole(edit pixels, ellipse, color) }
 
   if bottom >= 0 and right >= 0 { @draw_quarter(edit pixels, ellipse, false, false, color) }
   if bottom >= 0 and left > 0 { @draw_quarter(edit pixels, ellipse, true, false, color) }
