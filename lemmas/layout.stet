@@ -86,3 +86,25 @@ proof fn places_are_steps_apart(patch: Patch, view: View, u: Int, v: Int) {
   claim patch.place(view, u + 1, v - 1) == patch.place(view, u, v) + u_step - v_step
   claim patch.place(view, u, v - 1) == patch.place(view, u, v) - v_step
 }
+
+// From a patch's first pixel to its last, it's the start of each stride's worth of items.
+proof fn area_is_rows(patch: Patch, first: Int, end: Int) {
+  spec (area, width) = (patch.area, patch.area.right - patch.area.left)
+
+  require not area.is_empty(), first == patch.index_for(area.left, area.top)
+  require end == patch.index_for(area.right - 1, area.bottom - 1) + 1
+
+  claim 0 <= first, first + width <= end <= patch.buffer_size()
+  claim (end - first - width) % patch.stride == 0
+  claim every i: Int {
+    if i >= 0 {
+      patch.covers(i) == (first <= i < end and (i - first) % patch.stride < width)
+    }
+  }
+}
+
+proof fn row_is_run(start: Int, stride: Int) {
+  require start >= 0, stride >= 1, start % stride == 0
+  claim (start + stride) % stride == 0
+  claim every i in start..start + stride { i % stride == i - start }
+}

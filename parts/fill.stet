@@ -12,33 +12,45 @@ pub simd fn Patch.fill(self, edit pixels: [Color], color: Color) {
   require pixels.size >= @buffer_size()
   claim never allocates
   claim terminates
-  tested claim is_painted(pixels, old pixels, color, i => @covers(i))
+  claim is_painted(pixels, old pixels, color, i => @covers(i))
 
   if @area.is_empty() { return }
   (width, height) = (@area.right - @area.left, @area.bottom - @area.top)
   first = @index_of(@area.left, @area.top)
+  end = first + (height - 1) * @stride + width
+  proof area_is_rows(self, first, end)
+  fill_rows(edit pixels[first..end], width, @stride, color)
+}
 
-  // These are the items from the patch's first pixel to its last.
-  edit rows = pixels[first..first + (height - 1) * @stride + width]
-  if width == @stride and block <= rows.size <= small_tile {
+// Paints the first `width` items of every `stride`. The slice ends with the last row's pixels.
+inline fn fill_rows(edit rows: [Color], width: Int, stride: Int, color: Color) {
+  proved require 1 <= width <= stride <= max_stride, width <= rows.size
+  proved require (rows.size - width) % stride == 0
+  claim is_painted(rows, old rows, color, i => i % stride < width)
+
+  if width == stride and block <= rows.size <= small_tile {
     return fill_run(edit rows, none, color)
   }
 
   // A screen is larger than the cache, and the processor doesn't fetch a patch's next rows by
   // itself, since each is in another page.
-  lead = @stride * if width > 256 { 1 } else { 4 }
+  lead = stride * if width > 256 { 1 } else { 4 }
   last = rows.size - width
   var start = 0
   while start <= last {
+    invariant start >= 0, start % stride == 0
+    invariant is_painted(rows, old rows, color, i => i < start and i % stride < width)
+
+    proof row_is_run(start, stride)
     ahead = min(lead, last - start)
     if width >= block {
       fill_run(edit rows[start..start + width], ahead, color)
     } else {
       rows.prefetch(start + ahead)
-      for x in 0..width { rows[start + x] = color }
+      for edit pixel in rows[start..start + width] { pixel = color }
     }
 
-    start += @stride
+    start += stride
   }
 }
 
@@ -46,9 +58,13 @@ pub simd fn Patch.fill(self, edit pixels: [Color], color: Color) {
 // stores overlap the ones before, so that no pixels are left to do one at a time.
 inline fn fill_run(edit run: [Color], ahead: Int?, color: Color) {
   require run.size >= block
+  proved require if ahead is some(offset) { 0 <= offset <= 4 * max_stride }
+  claim is_painted(run, old run, color, _ => true)
 
   var x = 0
   while x < run.size - cache_line {
+    invariant 0 <= x <= run.size, is_painted(run, old run, color, i => i < x)
+
     if ahead is some(offset) { run.prefetch(offset + x) }
     for k in 0..cache_line { run[x + k] = color }
     x += cache_line
