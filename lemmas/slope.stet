@@ -12,29 +12,88 @@ spec fn Slope.paints(self, patch: Patch, view: View, index: Int) -> Bool {
   patch.covers(index) and @lights(patch.u_at(view, index), patch.v_at(view, index))
 }
 
-spec fn Slope.paints_before(self, patch: Patch, view: View, u: Int, index: Int) -> Bool {
-  @paints(patch, view, index) and patch.u_at(view, index) < u
+spec fn Slope.paints_in(self, patch: Patch, view: View, first: Int, last: Int, index: Int) -> Bool {
+  @paints(patch, view, index) and first <= patch.u_at(view, index) <= last
 }
 
-proof fn slope_is_line(line: Line, view: View, slope: Slope, x: Int, y: Int) {
-  spec (start, end) = ((line.x0, line.y0), (line.x1, line.y1))
-  spec far = (view.x_of(slope.run, slope.rise), view.y_of(slope.run, slope.rise))
+proof fn slope_is_line(line: Line, view: View, slope: Slope) {
+  spec (width, height) = (line.extent().0, line.extent().1)
 
-  require ((view.x, view.y) == start and far == end) or ((view.x, view.y) == end and far == start)
-  require if view.swaps { slope.rise < slope.run and not view.flips_y } else { not view.flips_x }
-  require slope.bias
-    == if view.flips_x or view.flips_y { (slope.run - 1) / 2 } else { slope.run / 2 }
+  require view == line.view(height > width)
+  require slope == Slope.of(view, max(width, height), min(width, height))
 
-  spec (u, v) = (view.u_of(x, y), view.v_of(x, y))
-  claim if 0 <= u <= slope.run { line.lights(x, y) == slope.lights(u, v) }
-
-  spec flips = view.flips_x or view.flips_y
-  spec (across, rise) = (signed(v, flips), signed(slope.rise, flips))
-  either_end_first(u, across, slope.run, rise)
+  claim every x: Int, y: Int {
+    line.lights(x, y)
+      == (0 <= view.u_of(x, y) <= max(width, height)
+        and slope.lights(view.u_of(x, y), view.v_of(x, y)))
+  } by {
+    slope_is_nearest(
+      slope,
+      view.u_of(x, y),
+      view.v_of(x, y),
+      if view.swaps { view.flips_y } else { view.flips_x },
+      view.flips_v(),
+    )
+  }
 }
 
-proof fn either_end_first(u: Int, v: Int, run: Int, rise: Int) {
-  claim is_nearest(u, v, run, rise) == is_nearest(u - run, v - rise, -run, -rise)
+proof fn slope_is_nearest(slope: Slope, u: Int, v: Int, flips_u: Bool, flips_v: Bool) {
+  require slope.bias == (slope.run - Int(flips_v)) / 2
+
+  spec (run, rise) = (signed(slope.run, flips_u), signed(slope.rise, flips_v))
+  claim is_nearest(signed(u, flips_u), signed(v, flips_v), run, rise)
+    == (0 <= u <= slope.run and slope.lights(u, v))
+}
+
+proof fn slope_stays_in_bounds(slope: Slope) {
+  claim slope.lights(0, 0)
+  claim every u: Int, v: Int {
+    if 0 <= u <= slope.run and slope.lights(u, v) { 0 <= v <= slope.rise }
+  }
+}
+
+// The error term grows along u, and falls along v.
+proof fn error_rises(slope: Slope, u: Int, v: Int, far_u: Int, near_v: Int) {
+  claim if u <= far_u and near_v <= v { slope.error(u, v) <= slope.error(far_u, near_v) }
+}
+
+proof fn corners_decide(slope: Slope, window: Window) {
+  spec (u_min, u_max, v_min, v_max) = (window.u_min, window.u_max, window.v_min, window.v_max)
+  spec error = slope.error(u_min, v_min)
+  claim slope.error(u_max, v_min) == error + (u_max - u_min) * slope.rise
+  claim slope.error(u_min, v_max + 1) == error - (v_max - v_min + 1) * slope.run
+  claim every u: Int, v: Int {
+    if window.holds(u, v) and slope.lights(u, v) {
+      slope.error(u_max, v_min) >= 0 and slope.error(u_min, v_max + 1) < 0
+    }
+  } by {
+    error_rises(slope, u, v, u_max, v_min)
+    error_rises(slope, u_min, v_max + 1, u, v + 1)
+  }
+}
+
+proof fn is_last_column(slope: Slope, window: Window, last: Int) {
+  require last <= window.u_max, slope.error(last, window.v_max + 1) < 0
+  require last == window.u_max or slope.error(last + 1, window.v_max + 1) >= 0
+  claim every u: Int, v: Int {
+    if slope.lights(u, v) { (u <= last) == (u <= window.u_max and v <= window.v_max) }
+  } by {
+    rows_are_in_order(slope, u, v, window.v_max + 1)
+    error_rises(slope, u, window.v_max + 1, last, window.v_max + 1)
+    error_rises(slope, last + 1, window.v_max + 1, u, window.v_max + 1)
+  }
+}
+
+proof fn is_first_pixel(slope: Slope, window: Window, first_u: Int, first_v: Int) {
+  require slope.lights(first_u, first_v), first_u >= window.u_min, first_v >= window.v_min
+  require first_u == window.u_min or slope.error(first_u - 1, window.v_min) < 0
+  claim every u: Int, v: Int {
+    if slope.lights(u, v) { (u >= first_u) == (u >= window.u_min and v >= window.v_min) }
+  } by {
+    rows_are_in_order(slope, u, v, window.v_min)
+    error_rises(slope, first_u, first_v, u, window.v_min)
+    error_rises(slope, u, window.v_min, first_u - 1, window.v_min)
+  }
 }
 
 proof fn rows_are_in_order(slope: Slope, u: Int, v: Int, row: Int) {
@@ -47,5 +106,16 @@ proof fn slope_steps(slope: Slope, u: Int, v: Int) {
   claim slope.error(u + 1, v + 1) == slope.error(u, v) + slope.rise - slope.run
   claim every other: Int {
     if slope.lights(u, other) { other == v }
+  }
+}
+
+proof fn line_is_in_bounds(line: Line) {
+  claim every x: Int, y: Int {
+    if line.lights(x, y) {
+      min(line.x0, line.x1) <= x <= max(line.x0, line.x1)
+        and min(line.y0, line.y1) <= y <= max(line.y0, line.y1)
+    }
+  } by {
+    prove if line.lights(x, y) { line.bounds().holds(x, y) }
   }
 }

@@ -61,7 +61,9 @@ pub inline fn Patch.draw_line(self, edit pixels: [Color], line: Line, color: Col
   require pixels.size >= @buffer_size()
   claim never allocates
   claim terminates
-  tested claim is_painted(pixels, old pixels, color, i => line.paints(self, i))
+  claim is_painted(pixels, old pixels, color, i => line.paints(self, i))
+
+  proof line_is_in_bounds(line)
 
   // Most of a scene's lines are nowhere near a small patch, and cost their caller only these tests.
   if max(line.x0, line.x1) < @area.left or min(line.x0, line.x1) >= @area.right { return }
@@ -70,6 +72,8 @@ pub inline fn Patch.draw_line(self, edit pixels: [Color], line: Line, color: Col
     (width, height) = line.extent()
     view = line.view(height > width)
     slope = Slope.of(view, max(width, height), min(width, height))
+    proof slope_is_line(line, view, slope)
+    proof slope_stays_in_bounds(slope)
     @walk_slope(edit pixels, view, slope, 0, 0, max(width, height), color)
   } else {
     @cut_line(edit pixels, line, color)
@@ -79,8 +83,10 @@ pub inline fn Patch.draw_line(self, edit pixels: [Color], line: Line, color: Col
 // Draws any line, by working out which part of it is in the patch.
 fn Patch.cut_line(self, edit pixels: [Color], line: Line, color: Color) {
   proved require pixels.size >= @buffer_size()
+  claim is_painted(pixels, old pixels, color, i => line.paints(self, i))
 
   visible = @clip(line.bounds())
+  proof same_layout(self, visible)
   if visible.area.is_empty() { return }
   if line.is_long_row() { return visible.fill(edit pixels, color) }
 
@@ -88,10 +94,14 @@ fn Patch.cut_line(self, edit pixels: [Color], line: Line, color: Color) {
   (width, height) = line.extent()
   if height > width {
     view = line.view(true)
-    visible.cut_slope(edit pixels, view, Slope.of(view, height, width), color)
+    slope = Slope.of(view, height, width)
+    proof slope_is_line(line, view, slope)
+    visible.cut_slope(edit pixels, view, slope, color)
   } else {
     view = line.view(false)
-    visible.cut_slope(edit pixels, view, Slope.of(view, width, height), color)
+    slope = Slope.of(view, width, height)
+    proof slope_is_line(line, view, slope)
+    visible.cut_slope(edit pixels, view, slope, color)
   }
 }
 

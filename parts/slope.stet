@@ -17,10 +17,18 @@ inline fn Slope.of(view: View, length: Length, rise: Length) -> Slope {
 }
 
 // Returns the error term at any pixel. It's from 0 to run - 1 if the pixel is on the line.
-inline fn Slope.error_at(self, u: Length, v: Length) -> Int { u * @rise + @bias - v * @run }
+inline fn Slope.error_at(self, u: Length, v: Length) -> Int {
+  claim result == @error(u, v)
+
+  u * @rise + @bias - v * @run
+}
 
 // Paints the part of the line that's in the patch, after working out where it enters and leaves.
 inline fn Patch.cut_slope(self, edit pixels: [Color], view: View, slope: Slope, color: Color) {
+  proved require pixels.size >= @buffer_size(), not @area.is_empty()
+  proved require @shows_only(view, slope.run, slope.rise)
+  claim is_painted(pixels, old pixels, color, i => slope.paints(self, view, i))
+
   window = view.window(@area)
 
   // From the window's first corner, the line gains `climb` across the window, and would have to
@@ -28,6 +36,7 @@ inline fn Patch.cut_slope(self, edit pixels: [Color], view: View, slope: Slope, 
   error = slope.error_at(window.u_min, window.v_min)
   climb = (window.u_max - window.u_min) * slope.rise
   room = (window.v_max - window.v_min + 1) * slope.run - error
+  proof corners_decide(slope, window)
   if room <= 0 or error + climb < 0 { return }
 
   last = if climb < room { window.u_max } else { window.u_min + quotient(room - 1, slope.rise) }
@@ -38,12 +47,16 @@ inline fn Patch.cut_slope(self, edit pixels: [Color], view: View, slope: Slope, 
     v += quotient(error, slope.run)
   }
 
+  proof is_last_column(slope, window, last)
+  proof is_first_pixel(slope, window, u, v)
+  prove u <= last
   @walk_slope(edit pixels, view, slope, u, v, last, color)
 }
 
 // Many processors divide 32-bit numbers about three times as fast as 64-bit ones.
 inline fn quotient(n: Int, divisor: Length) -> Int {
   require n >= 0, divisor >= 1
+  claim result == n / divisor
 
   if u32.of(n) is some(small) { small / u32(divisor) } else { n / divisor }
 }
@@ -59,19 +72,49 @@ inline fn Patch.walk_slope(
   last_u: Length,
   color: Color,
 ) {
+  proved require pixels.size >= @buffer_size(), first_u <= last_u, slope.lights(first_u, first_v)
+  proved require every u: Int, v: Int {
+    if first_u <= u <= last_u and slope.lights(u, v) { @shows(view, u, v) }
+  }
+
+  claim is_painted(pixels, old pixels, color, i => slope.paints_in(self, view, first_u, last_u, i))
+
   (u_step, v_step) = @steps_in(view)
   var at = @index_in(view, first_u, first_v), steps_left = last_u - first_u
 
   // The error term is kept less `run`, so that its sign says when v grows.
   var error = slope.error_at(first_u, first_v) - slope.run
   (diagonal_step, diagonal_rise) = (u_step + v_step, slope.rise - slope.run)
+  spec var u: Int = first_u
+  spec var v: Int = first_v
   loop {
+    invariant first_u <= u <= last_u, steps_left == last_u - u, at == @place(view, u, v)
+    invariant error == slope.error(u, v) - slope.run, slope.lights(u, v)
+    invariant is_painted(
+      pixels,
+      old pixels,
+      color,
+      i => slope.paints_in(self, view, first_u, u - 1, i),
+    )
+    decreases steps_left
+
+    proof view_has_one_place(self, view, u, v)
+    proof places_are_steps_apart(self, view, u, v)
+    proof slope_steps(slope, u, v)
+
+    // No pass is wasted: each paints a visible pixel that the walk hasn't painted yet.
+    prove slope.paints(self, view, at) and @u_at(view, at) == u
     pixels[at] = color
 
     // Both moves are worked out, so that choosing one takes no branch.
     diagonal = (at + diagonal_step, error + diagonal_rise)
     (at, error) = (at + u_step, error + slope.rise)
-    if error >= 0 { (at, error) = diagonal }
+    spec u += 1
+    if error >= 0 {
+      (at, error) = diagonal
+      spec v += 1
+    }
+
     steps_left -= 1
     if steps_left < 0 { break }
   }
