@@ -15,7 +15,7 @@ part parts/slope
 part parts/ellipse
 part parts/arc, parts/entry
 part parts/quarter
-part lemmas/layout, lemmas/slope, lemmas/arc
+part lemmas/layout, lemmas/slope, lemmas/arc, lemmas/quarter
 
 // A line's error term multiplies its width by its height. At this limit that's 4 * 10^18, which
 // fits in an Int.

@@ -24,12 +24,12 @@ spec fn Arc.next(self, u: Int, v: Int) -> (Int, Int) {
 
 spec fn Arc.u_slope(self, u: Int) -> Int {
   opaque
-  @b * @b * (4 * u + 1)
+  @b * @b * (4 * u + 4)
 }
 
 spec fn Arc.v_slope(self, v: Int) -> Int {
   opaque
-  @a * @a * (4 * v - 1)
+  @a * @a * (4 - 4 * v)
 }
 
 // Says whether one quarter of the ellipse paints an item of the buffer.
@@ -39,22 +39,15 @@ spec fn Ellipse.paints_in(self, patch: Patch, flips_x: Bool, flips_y: Bool, inde
     and (patch.y_at(index) < @y) == flips_y
 }
 
-spec fn Arc.paints(self, patch: Patch, view: View, window: Window, index: Int) -> Bool {
-  (u, v) = (patch.u_at(view, index), patch.v_at(view, index))
-  window.holds(u, v) and @lights(u, v)
-}
+spec fn Arc.has_spot(self, spot: Spot) -> Bool { spot.error == @error(2 * spot.u, 2 * spot.v) }
 
-spec fn Arc.paints_before(
-  self,
-  patch: Patch,
-  view: View,
-  window: Window,
-  u: Int,
-  v: Int,
-  index: Int,
-) -> Bool {
-  @paints(patch, view, window, index)
-    and (patch.u_at(view, index) < u or patch.v_at(view, index) > v)
+// Says whether the path has (u, v), and nothing before it that's within these limits.
+spec fn Arc.enters_at(self, u_min: Int, v_max: Int, u: Int, v: Int) -> Bool {
+  @lights(u, v)
+    and u >= u_min
+    and v <= v_max
+    and (u == u_min or (v == v_max and @short(u - 1, v)))
+    and (v == v_max or @past(u, v + 1))
 }
 
 // The error term grows with the distance from each axis.
@@ -111,35 +104,92 @@ proof fn root_is_height(arc: Arc, half_u: Int, root: Int, half_v: Int) {
   prove arc.error(half_u, half_v) == half_v * half_v * (arc.a * arc.a) - scaled
 }
 
-// How the error term changes around the corner where the loop keeps it.
-proof fn error_steps(arc: Arc, u: Int, v: Int) {
-  spec (aa, bb) = (arc.a * arc.a, arc.b * arc.b)
-  spec (u_slope, v_slope) = (arc.u_slope(u), arc.v_slope(v))
-  spec error = arc.error(2 * u + 1, 2 * v - 1)
-  spec (u_change, v_change) = (2 * u_slope + 6 * bb, 2 * v_slope - 6 * aa)
-  claim arc.u_slope(u + 1) == u_slope + 4 * bb, arc.v_slope(v - 1) == v_slope - 4 * aa
-  claim arc.error(2 * u + 3, 2 * v - 1) == error + u_change
-  claim arc.error(2 * u + 1, 2 * v - 3) == error - v_change
-  claim arc.error(2 * u + 3, 2 * v - 3) == error + u_change - v_change
-  claim arc.past(u + 1, v) == (error + u_slope + 2 * bb > 0 and error + v_slope > 0)
-  claim arc.short(u, v - 1) == (error <= u_slope and error <= v_slope - 2 * aa)
+proof fn entry_is_first(arc: Arc, u_min: Int, v_max: Int, u: Int, v: Int) {
+  require u_min >= 0, arc.enters_at(u_min, v_max, u, v)
+  claim every p: Int, q: Int {
+    if arc.lights(p, q) and p >= u_min and q <= v_max { p >= u and q <= v }
+  }
+
+  past_spreads(arc, u, v + 1)
+  short_spreads(arc, u - 1, v)
 }
 
-// On the path, the error term and its slopes are far from overflowing.
+proof fn path_is_in_bounds(arc: Arc, u: Int, v: Int) {
+  claim if arc.lights(u, v) { u <= arc.a and v <= arc.b }
+
+  error_grows(arc, 2 * arc.a + 1, 0, 2 * u - 1, 2 * v)
+  error_grows(arc, 2 * arc.a + 1, 0, 2 * u, 2 * v - 1)
+  error_grows(arc, 0, 2 * arc.b + 1, 2 * u - 1, 2 * v)
+  error_grows(arc, 0, 2 * arc.b + 1, 2 * u, 2 * v - 1)
+}
+
+proof fn path_has_tip(arc: Arc) { claim arc.error(0, 2 * arc.b) == 0, arc.lights(0, arc.b) }
+
+// On the path, the error term is far from overflowing.
 proof fn error_is_small(arc: Arc, u: Int, v: Int) {
   require arc.lights(u, v), u <= arc.a, v <= arc.b
 
   spec cube = max_radius * max_radius * max_radius
-  claim 0 <= arc.u_slope(u) <= 5 * cube, -cube <= arc.v_slope(v) <= 4 * cube
-  claim -12 * cube <= arc.error(2 * u + 1, 2 * v - 1) <= 12 * cube
+  claim -5 * cube <= arc.error(2 * u, 2 * v) <= 5 * cube
 
   spec (aa, bb) = (arc.a * arc.a, arc.b * arc.b)
-  spec error = arc.error(2 * u + 1, 2 * v - 1)
-  prove arc.error(2 * u, 2 * v - 1) == error - 4 * (bb * u) - bb
-  prove arc.error(2 * u - 1, 2 * v) == error - 8 * (bb * u) + 4 * (aa * v) - aa
-  prove arc.error(2 * u, 2 * v + 1) == error - 4 * (bb * u) - bb + 8 * (aa * v)
-  prove arc.error(2 * u + 1, 2 * v) == error + 4 * (aa * v) - aa
+  spec error = arc.error(2 * u, 2 * v)
+  prove arc.error(2 * u, 2 * v - 1) == error - 4 * (aa * v) + aa
+  prove arc.error(2 * u - 1, 2 * v) == error - 4 * (bb * u) + bb
+  prove arc.error(2 * u, 2 * v + 1) == error + 4 * (aa * v) + aa
+  prove arc.error(2 * u + 1, 2 * v) == error + 4 * (bb * u) + bb
 }
+
+// How the error term changes around the corner where a Pen keeps it.
+proof fn error_steps(arc: Arc, u: Int, v: Int) {
+  spec (aa, bb) = (arc.a * arc.a, arc.b * arc.b)
+  spec (u_slope, v_slope) = (arc.u_slope(u), arc.v_slope(v))
+  spec error = arc.error(2 * u + 1, 2 * v - 1)
+  claim arc.u_slope(u + 1) == u_slope + 4 * bb, arc.v_slope(v - 1) == v_slope + 4 * aa
+  claim arc.error(2 * u + 3, 2 * v - 1) == error + 2 * u_slope
+  claim arc.error(2 * u + 1, 2 * v - 3) == error + 2 * v_slope
+  claim arc.error(2 * u + 3, 2 * v - 3) == error + 2 * u_slope + 2 * v_slope
+  claim arc.past(u + 1, v) == (error > max(bb - u_slope, v_slope - 3 * aa))
+  claim arc.short(u, v - 1) == (error <= min(aa - v_slope, u_slope - 3 * bb))
+  claim arc.past(u, v) == (error > max(u_slope - 3 * bb, 2 * u_slope - 8 * bb + v_slope - 3 * aa))
+  claim arc.short(u, v) == (error <= min(v_slope - 3 * aa, u_slope - 3 * bb + 2 * v_slope - 8 * aa))
+}
+
+proof fn slopes_are_in_order(arc: Arc, u: Int, v: Int, p: Int, q: Int) {
+  claim (arc.u_slope(u) > arc.u_slope(p)) == (u > p), (arc.v_slope(v) > arc.v_slope(q)) == (v < q)
+}
+
+// What a conservative test of a patch's farthest or nearest corner rules out.
+proof fn corner_rules_out(arc: Arc, u: Int, v: Int) {
+  claim if u >= 0 and v >= 0 and arc.error(2 * u + 1, 2 * v + 1) <= 0 {
+    every p in 0..=u, q in 0..=v { not arc.lights(p, q) }
+  }
+
+  claim if u > 0 and v > 0 and arc.error(2 * u - 1, 2 * v - 1) > 0 {
+    every p: Int, q: Int {
+      if p >= u and q >= v { not arc.lights(p, q) }
+    }
+  }
+
+  error_grows(arc, 2 * u, 2 * v + 1, 2 * u + 1, 2 * v + 1)
+  error_grows(arc, 2 * u + 1, 2 * v, 2 * u + 1, 2 * v + 1)
+  error_grows(arc, 2 * u - 1, 2 * v - 1, 2 * u, 2 * v - 1)
+  error_grows(arc, 2 * u - 1, 2 * v - 1, 2 * u - 1, 2 * v)
+  short_spreads(arc, u, v)
+  if u > 0 and v > 0 { past_spreads(arc, u, v) }
+}
+
+proof fn arc_is_ellipse(arc: Arc, ellipse: Ellipse) {
+  require arc.a == ellipse.x_radius, arc.b == ellipse.y_radius
+  claim every x: Int, y: Int {
+    ellipse.lights(x, y) == arc.lights(unsigned(x - ellipse.x), unsigned(y - ellipse.y))
+  } by {
+    arc_is_curve(arc, unsigned(x - ellipse.x), unsigned(y - ellipse.y))
+    path_is_in_bounds(arc, unsigned(x - ellipse.x), unsigned(y - ellipse.y))
+  }
+}
+
+spec fn unsigned(n: Int) -> Int { max(n, -n) }
 
 // The pixel that the loop moves to is on the path, and it skips none that is.
 proof fn path_steps(arc: Arc, u: Int, v: Int) {

@@ -108,3 +108,17 @@ proof fn row_is_run(start: Int, stride: Int) {
   claim (start + stride) % stride == 0
   claim every i in start..start + stride { i % stride == i - start }
 }
+
+proof fn places_are_mirrored(patch: Patch, view: View, u: Int, v: Int) {
+  spec sum = 2 * patch.place(view, 0, 0)
+  claim patch.place(view, -u, -v) == sum - patch.place(view, u, v)
+  claim patch.place(view, u, -v) == sum - patch.place(view, -u, v)
+}
+
+proof fn places_are_a_row_apart(patch: Patch, view: View, u: Int, v: Int) {
+  claim if not (view.flips_x or view.flips_y or view.swaps) {
+    patch.place(view, -u, v) == patch.place(view, u, v) - 2 * u
+      and patch.place(view, 1, 0) - patch.place(view, 0, 0) == 1
+      and patch.place(view, 0, 1) - patch.place(view, 0, 0) == patch.stride
+  }
+}

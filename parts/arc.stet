@@ -13,7 +13,7 @@ const max_term = 1 << 61
 // Returns the error term at a point that's given in half pixels. It's positive if the point is
 // outside the curve.
 inline fn Arc.error_at(self, half_u: Int, half_v: Int) -> i128 {
-  proved require -1 <= half_u <= 2 * @a + 1, -1 <= half_v <= 2 * @b + 1
+  proved require -1 <= half_u <= 2 * max_radius + 1, -1 <= half_v <= 2 * max_radius + 1
   claim result == @error(half_u, half_v)
 
   square(@b * half_u) + square(@a * half_v) - square(2 * @a * @b)
@@ -41,6 +41,8 @@ inline fn Arc.is_short(self, u: Int, v: Int) -> Bool {
 
 // Returns none if the pixel is too far from the arc.
 inline fn Arc.spot_at(self, u: Radius, v: Radius) -> Spot? {
+  claim if result is some(spot) { spot.u == u and spot.v == v and @has_spot(spot) }
+
   // With the offset, testing the range takes no branch on the error's sign.
   raised = try u64.of(@error_at(2 * u, 2 * v) + max_term)
   if raised < 2 * max_term { Spot { u, v, error: Int(raised) - max_term } } else { none }
@@ -48,15 +50,16 @@ inline fn Arc.spot_at(self, u: Radius, v: Radius) -> Spot? {
 
 // Returns the error term a few half pixels from a spot, with no need for 128 bits.
 inline fn Arc.error_near(self, spot: Spot, du: Int, dv: Int) -> Int {
-  spot.error + @error_change(spot.u, spot.v, du, dv)
-}
+  proved require @has_spot(spot), -2 <= du <= 2, -2 <= dv <= 2
+  claim result == @error(2 * spot.u + du, 2 * spot.v + dv)
 
-inline fn Arc.error_change(self, u: Radius, v: Radius, du: Int, dv: Int) -> Int {
   (aa, bb) = (@a * @a, @b * @b)
-  4 * du * (bb * u) + du * du * bb + 4 * dv * (aa * v) + dv * dv * aa
+  spot.error + (4 * du * (bb * spot.u) + du * du * bb + 4 * dv * (aa * spot.v) + dv * dv * aa)
 }
 
 // Says whether a point, given in half pixels, is outside the curve.
 inline fn Arc.excludes(self, half_u: Int, half_v: Int) -> Bool {
+  claim result == (@error(half_u, half_v) > 0)
+
   square(@b * half_u) + square(@a * half_v) > square(2 * @a * @b)
 }

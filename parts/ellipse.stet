@@ -64,7 +64,7 @@ pub inline fn Patch.draw_ellipse(self, edit pixels: [Color], ellipse: Ellipse, c
   require pixels.size >= @buffer_size()
   claim never allocates
   claim terminates
-  tested claim is_painted(pixels, old pixels, color, i => ellipse.paints(self, i))
+  claim is_painted(pixels, old pixels, color, i => ellipse.paints(self, i))
 
   // These are how far the patch's outermost columns and rows reach from the centre.
   (a, b) = (ellipse.x_radius, ellipse.y_radius)
@@ -76,7 +76,9 @@ pub inline fn Patch.draw_ellipse(self, edit pixels: [Color], ellipse: Ellipse, c
 
 fn Patch.draw_near_ellipse(self, edit pixels: [Color], ellipse: Ellipse, color: Color) {
   proved require pixels.size >= @buffer_size()
+  claim is_painted(pixels, old pixels, color, i => ellipse.paints(self, i))
 
+  proof same_layout(self, @clip(ellipse.bounds()))
   (a, b) = (ellipse.x_radius, ellipse.y_radius)
   if a == 0 or b == 0 { return @clip(ellipse.bounds()).fill(edit pixels, color) }
 
@@ -85,6 +87,10 @@ fn Patch.draw_near_ellipse(self, edit pixels: [Color], ellipse: Ellipse, color: 
   (top, bottom) = (ellipse.y - @area.top, @area.bottom - 1 - ellipse.y)
   (near_u, near_v) = (-min(left, right), -min(top, bottom))
   (far_u, far_v) = (max(left, right), max(top, bottom))
+
+  proof arc_is_ellipse(arc, ellipse)
+  proof corner_rules_out(arc, far_u, far_v)
+  proof corner_rules_out(arc, near_u, near_v)
 
   // A patch of a dial is usually inside its rim, and may be outside it but within its bounds.
   if 0 <= far_u < a and 0 <= far_v < b and not arc.excludes(2 * far_u + 1, 2 * far_v + 1) { return }
@@ -99,9 +105,15 @@ fn Patch.draw_near_ellipse(self, edit pixels: [Color], ellipse: Ellipse, color: 
 }
 
 fn Patch.draw_whole(self, edit pixels: [Color], ellipse: Ellipse, color: Color) {
+  proved require pixels.size >= @buffer_size(), ellipse.x_radius >= 1, ellipse.y_radius >= 1
+  proved require @area.contains(ellipse.bounds())
+  claim is_painted(pixels, old pixels, color, i => ellipse.paints(self, i))
+
   view = View { x: ellipse.x, y: ellipse.y, flips_x: false, flips_y: false, swaps: false }
   arc = Arc { a: ellipse.x_radius, b: ellipse.y_radius }
   window = Window { u_min: 0, u_max: arc.a, v_min: 0, v_max: arc.b }
+  proof arc_is_ellipse(arc, ellipse)
+  proof path_has_tip(arc)
   tip = Spot { u: 0, v: arc.b, error: 0 }
   Quarter { patch: self, arc, view, window, is_mirrored: true }.walk(edit pixels, tip, color)
 }
@@ -114,6 +126,9 @@ fn Patch.draw_quarter(
   flips_y: Bool,
   color: Color,
 ) {
+  proved require pixels.size >= @buffer_size(), ellipse.x_radius >= 1, ellipse.y_radius >= 1
+  claim is_painted(pixels, old pixels, color, i => ellipse.paints_in(self, flips_x, flips_y, i))
+
   view = View { x: ellipse.x, y: ellipse.y, flips_x, flips_y, swaps: false }
   whole = view.window(@area)
   arc = Arc { a: ellipse.x_radius, b: ellipse.y_radius }
@@ -126,8 +141,10 @@ fn Patch.draw_quarter(
     v_max: min(whole.v_max, arc.b),
   }
 
+  proof arc_is_ellipse(arc, ellipse)
   if window.u_min > window.u_max or window.v_min > window.v_max { return }
   first = arc.entry(window.u_min, window.v_max)
+  proof entry_is_first(arc, window.u_min, window.v_max, first.u, first.v)
   if first.u > window.u_max or first.v < window.v_min { return }
   Quarter { patch: self, arc, view, window, is_mirrored: false }.walk(edit pixels, first, color)
 }

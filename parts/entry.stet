@@ -4,6 +4,9 @@ part of patchdraw
 // Returns the path's first pixel with u >= u_min and v <= v_max. Floats only propose a pixel, and
 // the error terms around it decide. So a float that rounds the wrong way only costs time.
 inline fn Arc.entry(self, u_min: Radius, v_max: Radius) -> Spot {
+  proved require u_min <= @a, v_max <= @b
+  claim @has_spot(result), @enters_at(u_min, v_max, result.u, result.v)
+
   (across, down, whole) = (F64(@b * u_min), F64(@a * v_max), F64(@a * @b))
   if across * across + down * down > whole * whole {
     v = max(@rough_height(2 * u_min) + 1, @rough_height(2 * u_min - 1)) >> 1
@@ -23,12 +26,17 @@ inline fn Arc.entry(self, u_min: Radius, v_max: Radius) -> Spot {
   }
 
   (u, v) = @exact_entry(u_min, v_max)
+  proof path_is_in_bounds(self, u, v)
+  proof error_is_small(self, u, v)
   error = Term(@error_at(2 * u, 2 * v))
   Spot { u, v, error }
 }
 
 // Says whether a spot is neither past the arc nor short of it.
 inline fn Arc.is_on_path(self, spot: Spot) -> Bool {
+  proved require @has_spot(spot)
+  claim result == @lights(spot.u, spot.v)
+
   min(@error_near(spot, 0, -1), @error_near(spot, -1, 0)) <= 0
     and max(@error_near(spot, 0, 1), @error_near(spot, 1, 0)) > 0
 }
@@ -42,10 +50,7 @@ inline fn Arc.rough_height(self, half_u: Int) -> Int {
 // Finds the entry with whole numbers alone, which takes several times as long.
 fn Arc.exact_entry(self, u_min: Int, v_max: Int) -> (Int, Int) {
   proved require 0 <= u_min <= @a, 0 <= v_max <= @b
-  claim @lights(result.0, result.1), result.0 >= u_min, result.1 <= v_max
-  claim result.0 == u_min or @short(result.0 - 1, v_max)
-  claim result.1 == v_max or @past(u_min, result.1 + 1)
-  claim result.0 == u_min or result.1 == v_max
+  claim @enters_at(u_min, v_max, result.0, result.1)
 
   if @is_past(u_min, v_max) {
     // It comes in through the column u_min, at the last pixel that isn't past the arc.

@@ -15,11 +15,29 @@ type Quarter { patch: Patch, arc: Arc, view: View, window: Window, is_mirrored: 
 // The slopes grow with each step, so they stand in for u and v, which there are no registers for.
 type Pen { at: Int, mirror_at: Int, error: Int, u_slope: Int, v_slope: Int }
 
-inline fn Arc.u_slope_at(self, u: Radius) -> Int { @b * @b * (4 * u + 4) }
-inline fn Arc.v_slope_at(self, v: Radius) -> Int { @a * @a * (4 - 4 * v) }
+inline fn Arc.u_slope_at(self, u: Radius) -> Int {
+  claim result == @u_slope(u)
+
+  @b * @b * (4 * u + 4)
+}
+
+inline fn Arc.v_slope_at(self, v: Radius) -> Int {
+  claim result == @v_slope(v)
+
+  @a * @a * (4 - 4 * v)
+}
 
 // Paints the path from a spot on it until it leaves the window.
 inline fn Quarter.walk(self, edit pixels: [Color], first: Spot, color: Color) {
+  proved require pixels.size >= @patch.buffer_size(), @is_valid(), @window.holds(first.u, first.v)
+  proved require @arc.has_spot(first),
+    @arc.enters_at(@window.u_min, @window.v_max, first.u, first.v)
+  claim is_painted(pixels, old pixels, color, i => @paints(i))
+
+  spec var u: Int = first.u
+  spec var v: Int = first.v
+  proof walk_starts(self, u, v)
+  proof places_are_a_row_apart(@patch, @view, u, v)
   at = @patch.index_in(@view, first.u, first.v)
   var pen = Pen {
     at,
@@ -32,17 +50,29 @@ inline fn Quarter.walk(self, edit pixels: [Color], first: Spot, color: Color) {
   (aa, bb) = (@arc.a * @arc.a, @arc.b * @arc.b)
   while pen.u_slope + pen.v_slope <= aa + bb {
     invariant @is_small(pen)
+    invariant @holds(pen, u, v)
+    invariant is_painted(pixels, old pixels, color, i => @paints_before(u, v, i))
+    decreases max_term - pen.u_slope - pen.v_slope
 
+    proof walk_advances(self, pen, u, v)
+    proof pen_steps(self, pen, u, v)
     @paint(edit pixels, pen, color)
     lower = @moved_v(pen)
     pen = @moved_u(if pen.error + pen.u_slope > bb { lower } else { pen })
+    spec next = @arc.next(u, v)
+    spec u = next.0
+    spec v = next.1
     if @has_left(pen) { return }
   }
 
   while pen.u_slope + pen.v_slope < 5 * aa + 3 * bb {
     invariant @is_small(pen)
+    invariant @holds(pen, u, v)
+    invariant is_painted(pixels, old pixels, color, i => @paints_before(u, v, i))
     decreases max_term - pen.u_slope - pen.v_slope
 
+    proof walk_advances(self, pen, u, v)
+    proof pen_steps(self, pen, u, v)
     @paint(edit pixels, pen, color)
 
     // The path takes (u + 1, v) unless that's past the arc, or (u, v - 1) unless that's short of
@@ -51,20 +81,34 @@ inline fn Quarter.walk(self, edit pixels: [Color], first: Spot, color: Color) {
     moves_u = not moves_v or pen.error <= min(aa - pen.v_slope, pen.u_slope - 3 * bb)
     if moves_u { pen = @moved_u(pen) }
     if moves_v { pen = @moved_v(pen) }
+    spec next = @arc.next(u, v)
+    spec u = next.0
+    spec v = next.1
     if @has_left(pen) { return }
   }
 
   loop {
     invariant @is_small(pen), pen.u_slope + pen.v_slope >= 5 * aa + 3 * bb
+    invariant @holds(pen, u, v)
+    invariant is_painted(pixels, old pixels, color, i => @paints_before(u, v, i))
+    decreases max_term - pen.u_slope - pen.v_slope
 
+    proof walk_advances(self, pen, u, v)
+    proof pen_steps(self, pen, u, v)
     @paint(edit pixels, pen, color)
     further = @moved_u(pen)
     pen = @moved_v(if pen.error + pen.v_slope <= aa { further } else { pen })
+    spec next = @arc.next(u, v)
+    spec u = next.0
+    spec v = next.1
     if @has_left(pen) { return }
   }
 }
 
 inline fn Quarter.paint(self, edit pixels: [Color], pen: Pen, color: Color) {
+  proved require pixels.size >= @patch.buffer_size(), @is_valid(), @can_paint(pen)
+  claim is_painted(pixels, old pixels, color, i => @touches(pen, i))
+
   if not @is_mirrored {
     pixels[pen.at] = color
     return
