@@ -119,11 +119,7 @@ proof fn path_is_in_bounds(arc: Arc, u: Int, v: Int) {
 
   error_grows(arc, 2 * arc.a + 1, 0, 2 * u - 1, 2 * v)
   error_grows(arc, 2 * arc.a + 1, 0, 2 * u, 2 * v - 1)
-  error_grows(arc, 0, 2 * arc.b + 1, 2 * u - 1, 2 * v)
-  error_grows(arc, 0, 2 * arc.b + 1, 2 * u, 2 * v - 1)
 }
-
-proof fn path_has_tip(arc: Arc) { claim arc.error(0, 2 * arc.b) == 0, arc.lights(0, arc.b) }
 
 // On the path, the error term is far from overflowing.
 proof fn error_is_small(arc: Arc, u: Int, v: Int) {
@@ -155,10 +151,6 @@ proof fn error_steps(arc: Arc, u: Int, v: Int) {
   claim arc.short(u, v) == (error <= min(v_slope - 3 * aa, u_slope - 3 * bb + 2 * v_slope - 8 * aa))
 }
 
-proof fn slopes_are_in_order(arc: Arc, u: Int, v: Int, p: Int, q: Int) {
-  claim (arc.u_slope(u) > arc.u_slope(p)) == (u > p), (arc.v_slope(v) > arc.v_slope(q)) == (v < q)
-}
-
 // What a conservative test of a patch's farthest or nearest corner rules out.
 proof fn corner_rules_out(arc: Arc, u: Int, v: Int) {
   claim if u >= 0 and v >= 0 and arc.error(2 * u + 1, 2 * v + 1) <= 0 {
@@ -173,7 +165,6 @@ proof fn corner_rules_out(arc: Arc, u: Int, v: Int) {
 
   error_grows(arc, 2 * u, 2 * v + 1, 2 * u + 1, 2 * v + 1)
   error_grows(arc, 2 * u + 1, 2 * v, 2 * u + 1, 2 * v + 1)
-  error_grows(arc, 2 * u - 1, 2 * v - 1, 2 * u, 2 * v - 1)
   error_grows(arc, 2 * u - 1, 2 * v - 1, 2 * u - 1, 2 * v)
   short_spreads(arc, u, v)
   if u > 0 and v > 0 { past_spreads(arc, u, v) }
@@ -185,7 +176,6 @@ proof fn arc_is_ellipse(arc: Arc, ellipse: Ellipse) {
     ellipse.lights(x, y) == arc.lights(unsigned(x - ellipse.x), unsigned(y - ellipse.y))
   } by {
     arc_is_curve(arc, unsigned(x - ellipse.x), unsigned(y - ellipse.y))
-    path_is_in_bounds(arc, unsigned(x - ellipse.x), unsigned(y - ellipse.y))
   }
 }
 

@@ -78,15 +78,6 @@ proof fn view_has_one_place(patch: Patch, view: View, u: Int, v: Int) {
   pixel_has_one_place(patch, view.x_of(u, v), view.y_of(u, v))
 }
 
-proof fn places_are_steps_apart(patch: Patch, view: View, u: Int, v: Int) {
-  spec u_step = patch.place(view, 1, 0) - patch.place(view, 0, 0)
-  spec v_step = patch.place(view, 0, 1) - patch.place(view, 0, 0)
-  claim patch.place(view, u + 1, v) == patch.place(view, u, v) + u_step
-  claim patch.place(view, u + 1, v + 1) == patch.place(view, u, v) + u_step + v_step
-  claim patch.place(view, u + 1, v - 1) == patch.place(view, u, v) + u_step - v_step
-  claim patch.place(view, u, v - 1) == patch.place(view, u, v) - v_step
-}
-
 // From a patch's first pixel to its last, it's the start of each stride's worth of items.
 proof fn area_is_rows(patch: Patch, first: Int, end: Int) {
   spec (area, width) = (patch.area, patch.area.right - patch.area.left)
@@ -101,12 +92,6 @@ proof fn area_is_rows(patch: Patch, first: Int, end: Int) {
       patch.covers(i) == (first <= i < end and (i - first) % patch.stride < width)
     }
   }
-}
-
-proof fn row_is_run(start: Int, stride: Int) {
-  require start >= 0, stride >= 1, start % stride == 0
-  claim (start + stride) % stride == 0
-  claim every i in start..start + stride { i % stride == i - start }
 }
 
 proof fn places_are_mirrored(patch: Patch, view: View, u: Int, v: Int) {

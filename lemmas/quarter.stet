@@ -151,8 +151,5 @@ proof fn pen_steps(quarter: Quarter, pen: Pen, u: Int, v: Int) {
   claim (arc.v_slope(next_v) > arc.v_slope(window.v_min)) == (next_v < window.v_min)
 
   error_steps(arc, u, v)
-  slopes_are_in_order(arc, next_u, next_v, window.u_max, window.v_min)
-  places_are_steps_apart(patch, view, u, v)
   places_are_a_row_apart(patch, view, u, v)
-  places_are_a_row_apart(patch, view, next_u, next_v)
 }

@@ -52,11 +52,6 @@ proof fn slope_stays_in_bounds(slope: Slope) {
   }
 }
 
-// The error term grows along u, and falls along v.
-proof fn error_rises(slope: Slope, u: Int, v: Int, far_u: Int, near_v: Int) {
-  claim if u <= far_u and near_v <= v { slope.error(u, v) <= slope.error(far_u, near_v) }
-}
-
 proof fn corners_decide(slope: Slope, window: Window) {
   spec (u_min, u_max, v_min, v_max) = (window.u_min, window.u_max, window.v_min, window.v_max)
   spec error = slope.error(u_min, v_min)
@@ -66,9 +61,6 @@ proof fn corners_decide(slope: Slope, window: Window) {
     if window.holds(u, v) and slope.lights(u, v) {
       slope.error(u_max, v_min) >= 0 and slope.error(u_min, v_max + 1) < 0
     }
-  } by {
-    error_rises(slope, u, v, u_max, v_min)
-    error_rises(slope, u_min, v_max + 1, u, v + 1)
   }
 }
 
@@ -77,10 +69,6 @@ proof fn is_last_column(slope: Slope, window: Window, last: Int) {
   require last == window.u_max or slope.error(last + 1, window.v_max + 1) >= 0
   claim every u: Int, v: Int {
     if slope.lights(u, v) { (u <= last) == (u <= window.u_max and v <= window.v_max) }
-  } by {
-    rows_are_in_order(slope, u, v, window.v_max + 1)
-    error_rises(slope, u, window.v_max + 1, last, window.v_max + 1)
-    error_rises(slope, last + 1, window.v_max + 1, u, window.v_max + 1)
   }
 }
 
@@ -89,15 +77,7 @@ proof fn is_first_pixel(slope: Slope, window: Window, first_u: Int, first_v: Int
   require first_u == window.u_min or slope.error(first_u - 1, window.v_min) < 0
   claim every u: Int, v: Int {
     if slope.lights(u, v) { (u >= first_u) == (u >= window.u_min and v >= window.v_min) }
-  } by {
-    rows_are_in_order(slope, u, v, window.v_min)
-    error_rises(slope, first_u, first_v, u, window.v_min)
-    error_rises(slope, u, window.v_min, first_u - 1, window.v_min)
   }
-}
-
-proof fn rows_are_in_order(slope: Slope, u: Int, v: Int, row: Int) {
-  claim if slope.lights(u, v) { (v >= row) == (slope.error(u, row) >= 0) }
 }
 
 proof fn slope_steps(slope: Slope, u: Int, v: Int) {
@@ -115,7 +95,5 @@ proof fn line_is_in_bounds(line: Line) {
       min(line.x0, line.x1) <= x <= max(line.x0, line.x1)
         and min(line.y0, line.y1) <= y <= max(line.y0, line.y1)
     }
-  } by {
-    prove if line.lights(x, y) { line.bounds().holds(x, y) }
   }
 }

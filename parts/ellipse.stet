@@ -113,7 +113,6 @@ fn Patch.draw_whole(self, edit pixels: [Color], ellipse: Ellipse, color: Color) 
   arc = Arc { a: ellipse.x_radius, b: ellipse.y_radius }
   window = Window { u_min: 0, u_max: arc.a, v_min: 0, v_max: arc.b }
   proof arc_is_ellipse(arc, ellipse)
-  proof path_has_tip(arc)
   tip = Spot { u: 0, v: arc.b, error: 0 }
   Quarter { patch: self, arc, view, window, is_mirrored: true }.walk(edit pixels, tip, color)
 }

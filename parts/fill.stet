@@ -41,7 +41,6 @@ inline fn fill_rows(edit rows: [Color], width: Int, stride: Int, color: Color) {
     invariant start >= 0, start % stride == 0
     invariant is_painted(rows, old rows, color, i => i < start and i % stride < width)
 
-    proof row_is_run(start, stride)
     ahead = min(lead, last - start)
     if width >= block {
       fill_run(edit rows[start..start + width], ahead, color)
@@ -63,8 +62,6 @@ inline fn fill_run(edit run: [Color], ahead: Int?, color: Color) {
 
   var x = 0
   while x < run.size - cache_line {
-    invariant 0 <= x <= run.size, is_painted(run, old run, color, i => i < x)
-
     if ahead is some(offset) { run.prefetch(offset + x) }
     for k in 0..cache_line { run[x + k] = color }
     x += cache_line

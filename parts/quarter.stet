@@ -47,6 +47,7 @@ inline fn Quarter.walk(self, edit pixels: [Color], first: Spot, color: Color) {
     v_slope: @arc.v_slope_at(first.v),
   }
 
+  // In all three loops the pen is at (u, v), and the path has been painted up to there.
   (aa, bb) = (@arc.a * @arc.a, @arc.b * @arc.b)
   while pen.u_slope + pen.v_slope <= aa + bb {
     invariant @is_small(pen)

@@ -49,7 +49,6 @@ inline fn Patch.cut_slope(self, edit pixels: [Color], view: View, slope: Slope, 
 
   proof is_last_column(slope, window, last)
   proof is_first_pixel(slope, window, u, v)
-  prove u <= last
   @walk_slope(edit pixels, view, slope, u, v, last, color)
 }
 
@@ -99,7 +98,6 @@ inline fn Patch.walk_slope(
     decreases steps_left
 
     proof view_has_one_place(self, view, u, v)
-    proof places_are_steps_apart(self, view, u, v)
     proof slope_steps(slope, u, v)
 
     // No pass is wasted: each paints a visible pixel that the walk hasn't painted yet.
