@@ -6,15 +6,9 @@ pub module
 // Every index, sum and product has to be proved safe, so no shape that is accepted can overflow.
 must not panic
 
-part parts/rect
-part parts/patch
-part parts/fill
-part parts/view
-part parts/line
-part parts/slope
-part parts/ellipse
-part parts/arc, parts/entry
-part parts/quarter
+part parts/rect, parts/patch, parts/fill, parts/view
+part parts/line, parts/slope
+part parts/ellipse, parts/arc, parts/entry, parts/quarter
 part lemmas/layout, lemmas/slope, lemmas/arc, lemmas/quarter
 
 // A line's error term multiplies its width by its height. At this limit that's 4 * 10^18, which

@@ -151,7 +151,8 @@ proof fn error_steps(arc: Arc, u: Int, v: Int) {
   claim arc.short(u, v) == (error <= min(v_slope - 3 * aa, u_slope - 3 * bb + 2 * v_slope - 8 * aa))
 }
 
-// What a conservative test of a patch's farthest or nearest corner rules out.
+// A patch is clear of the path if its farthest corner is inside the curve, or its nearest is
+// outside.
 proof fn corner_rules_out(arc: Arc, u: Int, v: Int) {
   claim if u >= 0 and v >= 0 and arc.error(2 * u + 1, 2 * v + 1) <= 0 {
     every p in 0..=u, q in 0..=v { not arc.lights(p, q) }

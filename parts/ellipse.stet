@@ -74,6 +74,7 @@ pub inline fn Patch.draw_ellipse(self, edit pixels: [Color], ellipse: Ellipse, c
   @draw_near_ellipse(edit pixels, ellipse, color)
 }
 
+// Draws any ellipse. It's kept apart so that draw_ellipse's callers only inline the test of bounds.
 fn Patch.draw_near_ellipse(self, edit pixels: [Color], ellipse: Ellipse, color: Color) {
   proved require pixels.size >= @buffer_size()
   claim is_painted(pixels, old pixels, color, i => ellipse.paints(self, i))
@@ -104,6 +105,7 @@ fn Patch.draw_near_ellipse(self, edit pixels: [Color], ellipse: Ellipse, color: 
   if top > 0 and left > 0 { @draw_quarter(edit pixels, ellipse, true, true, color) }
 }
 
+// Draws an ellipse that's wholly in the patch, with one walk for all four quarters.
 fn Patch.draw_whole(self, edit pixels: [Color], ellipse: Ellipse, color: Color) {
   proved require pixels.size >= @buffer_size(), ellipse.x_radius >= 1, ellipse.y_radius >= 1
   proved require @area.contains(ellipse.bounds())

@@ -68,6 +68,8 @@ pub inline fn Patch.draw_line(self, edit pixels: [Color], line: Line, color: Col
   // Most of a scene's lines are nowhere near a small patch, and cost their caller only these tests.
   if max(line.x0, line.x1) < @area.left or min(line.x0, line.x1) >= @area.right { return }
   if max(line.y0, line.y1) < @area.top or min(line.y0, line.y1) >= @area.bottom { return }
+
+  // Lettering and ticks are so short that a call would be a good part of their cost.
   if @area.contains(line.bounds()) and not line.is_long_row() {
     (width, height) = line.extent()
     view = line.view(height > width)

@@ -10,9 +10,11 @@ part of patchdraw
 type Quarter { patch: Patch, arc: Arc, view: View, window: Window, is_mirrored: Bool }
 
 // A pixel (u, v) of the path. The error term is kept for the corner that it shares with the three
-// that could be next, and a step along u or v adds twice that axis's slope to it.
+// that could be next, and a step along u or v adds twice that axis's slope to it. `at` is the
+// pixel's index, and in a mirrored quarter `mirror_at` is that of (-u, v).
 //
-// The slopes grow with each step, so they stand in for u and v, which there are no registers for.
+// The slopes grow with each step, so they stand in for u and v, for which the loops
+// have no registers to spare.
 type Pen { at: Int, mirror_at: Int, error: Int, u_slope: Int, v_slope: Int }
 
 inline fn Arc.u_slope_at(self, u: Radius) -> Int {
@@ -47,8 +49,9 @@ inline fn Quarter.walk(self, edit pixels: [Color], first: Spot, color: Color) {
     v_slope: @arc.v_slope_at(first.v),
   }
 
-  // In all three loops the pen is at (u, v), and the path has been painted up to there.
   (aa, bb) = (@arc.a * @arc.a, @arc.b * @arc.b)
+
+  // The flat stretch. In each loop the pen is at (u, v), and the path is painted up to there.
   while pen.u_slope + pen.v_slope <= aa + bb {
     invariant @is_small(pen)
     invariant @holds(pen, u, v)
@@ -60,12 +63,14 @@ inline fn Quarter.walk(self, edit pixels: [Color], first: Spot, color: Color) {
     @paint(edit pixels, pen, color)
     lower = @moved_v(pen)
     pen = @moved_u(if pen.error + pen.u_slope > bb { lower } else { pen })
+
     spec next = @arc.next(u, v)
     spec u = next.0
     spec v = next.1
     if @has_left(pen) { return }
   }
 
+  // The bend.
   while pen.u_slope + pen.v_slope < 5 * aa + 3 * bb {
     invariant @is_small(pen)
     invariant @holds(pen, u, v)
@@ -82,12 +87,14 @@ inline fn Quarter.walk(self, edit pixels: [Color], first: Spot, color: Color) {
     moves_u = not moves_v or pen.error <= min(aa - pen.v_slope, pen.u_slope - 3 * bb)
     if moves_u { pen = @moved_u(pen) }
     if moves_v { pen = @moved_v(pen) }
+
     spec next = @arc.next(u, v)
     spec u = next.0
     spec v = next.1
     if @has_left(pen) { return }
   }
 
+  // The steep stretch.
   loop {
     invariant @is_small(pen), pen.u_slope + pen.v_slope >= 5 * aa + 3 * bb
     invariant @holds(pen, u, v)
@@ -99,6 +106,7 @@ inline fn Quarter.walk(self, edit pixels: [Color], first: Spot, color: Color) {
     @paint(edit pixels, pen, color)
     further = @moved_u(pen)
     pen = @moved_v(if pen.error + pen.v_slope <= aa { further } else { pen })
+
     spec next = @arc.next(u, v)
     spec u = next.0
     spec v = next.1
