@@ -47,15 +47,30 @@ Other libraries break ties and round thin ellipses in other ways, so their pixel
 These hold for every shape and patch that's accepted.
 - A draw paints exactly those of the whole shape's pixels that are in the patch, and leaves the rest of the buffer as it was, padding included. So a patch matches a full redraw. `fill` paints exactly the patch.
 - A line has both of its ends, and is the same from either. An ellipse has its four tips. `bounds()` holds every pixel of a shape.
+- Floats only propose where an ellipse enters a patch, and whole numbers confirm it or find it again. So none of this depends on how a float rounds.
 - Numbers are refused exactly when they're outside the limits, and no accepted one causes an overflow or a panic.
 - Drawing always ends, and never allocates. Each pass of the loops that step along a shape paints a visible pixel that they haven't yet painted.
 
-It's only tested that the time doesn't grow with the shape's size, that a shape has no gaps, that `bounds()` and `union` are no larger than they need to be, and that the demo works. The tests also compare patches with plain versions that draw the whole shape, up to the largest sizes.
+It's only tested that the time doesn't grow with the shape's size, that a shape has no gaps, that `bounds()` and `union` are no larger than they need to be, and that the demo works. The tests also compare patches with plain versions that draw the whole shape, on a real gauge and up to the largest sizes.
 
 ## Speed
-test/million.stet times a million redraws of a 16 by 16 tile that a shape passes through, including clearing it. On one core of an AMD EPYC:
+These times are for one core of a 2.5 GHz Intel Xeon. bench/cab.stet draws a 1920 by 1080 display of twelve gauges, with 256 shapes in each.
+
+| Job | Time for one |
+|-|-|
+| Clear a patch of 8 to 128 pixels a side, and draw all of a gauge into it | 4.7 µs |
+| Clear and redraw the whole screen | 0.72 ms |
+| Clear a tile of 16 to 64 pixels a side, and draw a shape of any size across it | 0.23 µs |
+
+A shape that's nowhere near the patch costs a few comparisons and no call, so there's no need to test its bounds first. The package uses no memory but its stack, so that program's 8.4 MB is nearly all the screen's buffer.
+
+test/million.stet times a million redraws of a 16 by 16 tile that a shape passes through, including clearing it.
 
 | Shape | Small (100) | Largest |
 |-|-|-|
-| Line | 0.05 s | 0.05 s |
-| Ellipse | 0.12 s | 0.12 s |
+| Line | 0.06 s | 0.06 s |
+| Ellipse | 0.13 s | 0.12 s |
+
+bench/odd.stet times tiny and unusual draws. To run a benchmark:
+
+    stet build bench/cab.stet -o tmp/bench && tmp/bench
