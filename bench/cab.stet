@@ -1,6 +1,5 @@
 // Times a cab display's redraws, as TICKET.md describes them. The times go to standard error, and
 // a checksum of what was drawn to standard output, so that `stet profile` can compare two builds.
-import arrays
 import patchdraw { Color, Ellipse, Line, Patch, Rect, max_coordinate, max_radius }
 import random
 
@@ -143,7 +142,8 @@ fn any_tile(edit rng: random.Rng) -> Tile {
   is_line = rng.below(2) == 0
   (numbers, (x, y)) = if is_line {
     reach = any_size(max_coordinate - 64, edit rng)
-    ends = arrays.map([0; 4], _ => between(-reach, reach, edit rng))
+    var ends = [0; 4]
+    for edit end in ends { end = between(-reach, reach, edit rng) }
     share = rng.below(1001)
     (
       ends,
