@@ -18,6 +18,12 @@ pub proof fn an_ellipse_has_its_tips(ellipse: Ellipse) {
   claim ellipse.lights(x, y - b), ellipse.lights(x, y + b)
 }
 
+// So a buffer is only too short if it lacks one of the frame's pixels.
+pub proof fn a_buffer_ends_with_the_last_pixel(patch: Patch) {
+  spec last = patch.index_for(patch.frame.right - 1, patch.frame.bottom - 1)
+  claim patch.buffer_size() == if patch.frame.is_empty() { 0 } else { last + 1 }
+}
+
 // Inside its rectangle a patch gets what a full redraw gives, and outside it nothing changes.
 pub fn redraw_both_ways(
   screen: Patch,
