@@ -1,9 +1,49 @@
 // Laws that a caller relies on. They'd catch a fault in the rules for choosing pixels, which the
 // drawing functions' own claims take as given. The package's users can't import this file.
-import ./patchdraw { Color, Ellipse, Line, Patch, Rect }
+import ./patchdraw { Color, Ellipse, Line, Patch, Rect, is_nearest }
+
+part lemmas/gaps
+
+pub type Shape = line(Line) | ellipse(Ellipse)
+
+pub spec fn Shape.lights(self, x: Int, y: Int) -> Bool {
+  match self {
+    :line(line) => line.lights(x, y)
+    :ellipse(ellipse) => ellipse.lights(x, y)
+  }
+}
+
+// Says whether you can walk from one pixel to another on the shape's pixels alone, by steps to one
+// of the eight neighbours that never lead away from the goal.
+pub spec fn Shape.joins(self, x: Int, y: Int, goal_x: Int, goal_y: Int) -> Bool {
+  decreases distance(x, goal_x) + distance(y, goal_y)
+
+  if not @lights(x, y) { return false }
+  if x == goal_x and y == goal_y { return true }
+  (next_x, next_y) = (toward(x, goal_x), toward(y, goal_y))
+  @joins(next_x, next_y, goal_x, goal_y)
+    or (next_x != x and @joins(next_x, y, goal_x, goal_y))
+    or (next_y != y and @joins(x, next_y, goal_x, goal_y))
+}
+
+pub spec fn distance(from: Int, to: Int) -> Int { max(to - from, from - to) }
+
+pub spec fn toward(from: Int, to: Int) -> Int {
+  if from < to { from + 1 } else if from > to { from - 1 } else { from }
+}
 
 pub proof fn a_line_has_both_ends(line: Line) {
   claim line.lights(line.x0, line.y0), line.lights(line.x1, line.y1)
+}
+
+// Each of a line's pixels is joined to both ends, and so the ends are joined to each other.
+pub proof fn a_line_has_no_gaps(line: Line, x: Int, y: Int) {
+  require line.lights(x, y)
+  claim Shape.line(line).joins(x, y, line.x0, line.y0)
+  claim Shape.line(line).joins(x, y, line.x1, line.y1)
+
+  line_joins_end(line, x, y, line.x0, line.y0)
+  line_joins_end(line, x, y, line.x1, line.y1)
 }
 
 pub proof fn either_end_can_come_first(line: Line, reversed: Line, x: Int, y: Int) {
