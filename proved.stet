@@ -1,6 +1,6 @@
 // Laws that a caller relies on. They'd catch a fault in the rules for choosing pixels, which the
 // drawing functions' own claims take as given. The package's users can't import this file.
-import ./patchdraw { Color, Ellipse, Line, Patch, Rect, is_nearest }
+import ./patchdraw { Color, Ellipse, Line, Patch, Rect, crosses, excess, is_nearest }
 
 part lemmas/gaps
 
@@ -56,6 +56,36 @@ pub proof fn an_ellipse_has_its_tips(ellipse: Ellipse) {
   spec (x, y, a, b) = (ellipse.x, ellipse.y, ellipse.x_radius, ellipse.y_radius)
   claim ellipse.lights(x - a, y), ellipse.lights(x + a, y)
   claim ellipse.lights(x, y - b), ellipse.lights(x, y + b)
+}
+
+// Each of an ellipse's pixels is joined to the tips at both ends of its quarter. A tip is in two
+// quarters, so they make one ring.
+pub proof fn an_ellipse_has_no_gaps(ellipse: Ellipse, x: Int, y: Int, x_side: Int, y_side: Int) {
+  require x_side == -1 or x_side == 1, y_side == -1 or y_side == 1
+  require ellipse.lights(x, y), x_side * x >= x_side * ellipse.x, y_side * y >= y_side * ellipse.y
+
+  spec shape = Shape.ellipse(ellipse)
+  claim shape.joins(x, y, ellipse.x + x_side * ellipse.x_radius, ellipse.y)
+  claim shape.joins(x, y, ellipse.x, ellipse.y + y_side * ellipse.y_radius)
+
+  ellipse_joins_tip(ellipse, x, y, ellipse.x + x_side * ellipse.x_radius, ellipse.y)
+  ellipse_joins_tip(ellipse, x, y, ellipse.x, ellipse.y + y_side * ellipse.y_radius)
+}
+
+// Paint can't leak out: any path along rows and columns, from the centre to a pixel that's beyond
+// the tips, has to cross the outline.
+pub proof fn an_ellipse_is_closed(ellipse: Ellipse, path: [(Int, Int)]) {
+  require path.size >= 1, path[0].0 == ellipse.x, path[0].1 == ellipse.y
+  require every i in 1..path.size { shares_a_side(path[i - 1], path[i]) }
+  require distance(ellipse.x, path[path.size - 1].0) > ellipse.x_radius
+    or distance(ellipse.y, path[path.size - 1].1) > ellipse.y_radius
+  claim any i in 0..path.size { ellipse.lights(path[i].0, path[i].1) }
+
+  path_stays_inside(ellipse, path, path.size - 1)
+}
+
+pub spec fn shares_a_side(pixel: (Int, Int), other: (Int, Int)) -> Bool {
+  distance(pixel.0, other.0) + distance(pixel.1, other.1) == 1
 }
 
 // So a buffer is only too short if it lacks one of the frame's pixels.
