@@ -2,7 +2,7 @@
 // drawing functions' own claims take as given. The package's users can't import this file.
 import ./patchdraw { Color, Ellipse, Line, Patch, Rect, crosses, excess, is_nearest }
 
-part lemmas/gaps
+part laws/needle, lemmas/gaps
 
 pub type Shape = line(Line) | ellipse(Ellipse)
 
