@@ -4,19 +4,19 @@ import patchdraw { Ellipse, Line, Patch, Rect }
 import runtime
 import sim
 import tasks
-import ./pictures { ink, paper }
+import ./jobs { Job }
+import ./pictures { paper }
 
-type Job = fill | line(Line) | ellipse(Ellipse)
 type Ending = returned | refused_at_the_call | panicked_inside
 
 // A panic takes the buffer with it, so nothing can look at its pixels afterward. But a broken
-// `require` is reported at its caller, so one that's reported in this file stopped the call before
-// any of its body ran.
+// `require` is reported at its caller, so one that's reported in a test's file stopped the call
+// before any of its body ran.
 fn ending_of(call: concurrent fn()) -> Ending {
   sim.allow_panics(1)
   tasks.isolated(() => call()) catch tasks.StopReport(_) {
     stop = runtime.last_stop() else panic("the call was stopped")
-    is_at_call = stop.kind == "Requires" and stop.file.ends_with("misuse.tests")
+    is_at_call = stop.kind == "Requires" and stop.file.ends_with(".tests")
     return if is_at_call { :refused_at_the_call } else { :panicked_inside }
   }
 
@@ -26,11 +26,7 @@ fn ending_of(call: concurrent fn()) -> Ending {
 fn drawing(job: Job, patch: Patch, buffer_size: Int) -> Ending {
   ending_of(() => {
     var pixels = List.filled(buffer_size, paper)
-    match job {
-      :fill => patch.fill(edit pixels, ink)
-      :line(line) => patch.draw_line(edit pixels, line, ink)
-      :ellipse(ellipse) => patch.draw_ellipse(edit pixels, ellipse, ink)
-    }
+    job.paint(patch, edit pixels)
   })
 }
 

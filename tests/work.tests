@@ -1,0 +1,155 @@
+// A draw's work has to follow the pixels that it paints, and not the size of the shape or the
+// patch. A test counts CPU time in units of work, at one for each nanosecond, so these limits give
+// the same verdict on any machine. test/million.stet times the built code by the clock.
+import patchdraw { Ellipse, Line, Patch, Rect, max_coordinate, max_radius }
+import random
+import sim
+import tasks
+import ./jobs { Job }
+import ./pictures { blank, frame_around, ink }
+import ./plain { nearest_height }
+
+// Every draw here takes less than half of these. A step along a shape is about 8 units.
+const work_to_start = 500
+const work_per_pixel = 50
+
+fn painted(patch: Patch, job: Job) -> Int {
+  var pixels = blank(patch)
+  job.paint(patch, edit pixels)
+  pixels.count(pixel => pixel == ink)
+}
+
+// Says whether a draw takes no more work than one that paints this many pixels is allowed.
+fn is_quick(patch: Patch, job: Job, pixel_count: Int) -> Bool {
+  allowance = work_to_start + work_per_pixel * pixel_count
+
+  // Making the buffer counts too, at half a unit an item, so it's spread over enough draws to be a
+  // small part of the limit.
+  draws = 10 + 5 * patch.buffer_size() / allowance
+  tasks.isolated(limits: tasks.Limits { cpu: :total(1us * (draws * allowance / 1000)) }, () => {
+    var pixels = blank(patch)
+    for _ in 0..draws { job.paint(patch, edit pixels) }
+    true
+  }) catch tasks.StopReport(_) {
+    false
+  }
+}
+
+test "a draw that does more work than it's allowed is noticed" {
+  patch = Patch(Rect(0, 0, 100, 100))
+  job = each(Job.fill, Job.line(Line(0, 0, 99, 99)), Job.ellipse(Ellipse(0, 0, 99, 99)))
+  expect is_quick(patch, job, painted(patch, job))
+
+  sim.allow_panics(1)
+  expect not is_quick(patch, job, 0)
+}
+
+test "a tile of a round, thin or flattened ellipse is quick, at its tips and between them" {
+  radii = [0, 1, 2, 30, 707, max_radius]
+  (a, b) = (each(radii), each(radii))
+  (x_side, y_side) = each((1, 1), (-1, 1), (1, -1), (-1, -1))
+  job = Job.ellipse(Ellipse(0, 0, a, b))
+  for share in [0, 707, 866, 1000] {
+    (u, v) = (a * share / 1000, b * share / 1000)
+    for (across, down) in [(u, nearest_height(a, b, u)), (nearest_height(b, a, v), v)] {
+      tile = Patch(frame_around(x_side * across, y_side * down))
+      pixel_count = painted(tile, job)
+      expect pixel_count > 0 and is_quick(tile, job, pixel_count)
+    }
+  }
+}
+
+test "a tile is quick where floats can't tell where the outline enters it" {
+  (a, b, u) = (397_780, 330_411, 126_910)
+  v = nearest_height(a, b, u)
+  (ellipse, x, y) = each((Ellipse(0, 0, a, b), u, v), (Ellipse(0, 0, b, a), v, u))
+  expect is_quick(Patch(Rect(x, y, x + 1, y + 1)), :ellipse(ellipse), 1)
+}
+
+test "a tile of the longest lines is quick, whether they're level, upright or slanted" {
+  offsets = [-max_coordinate, -707, -1, 0, 1, 707, max_coordinate]
+  (x, y) = (each(offsets), each(offsets))
+  job = Job.line(Line(-x, -y, x, y))
+  for side in [-1, 0, 1] {
+    tile = Patch(frame_around(side * x, side * y))
+    pixel_count = painted(tile, job)
+    expect pixel_count > 0 and is_quick(tile, job, pixel_count)
+  }
+}
+
+test "a large patch is quick if the shape misses it, or has only a few pixels in it" {
+  patch = Patch(Rect(0, 0, 600, 600))
+  (far, r) = (max_coordinate, max_radius)
+  (job, pixel_count) = each(
+    (Job.line(Line(-far, -1, far, -1)), 0),                // Along the top
+    (Job.line(Line(600, -far, 600, far)), 0),              // Along the side
+    (Job.line(Line(-far, -1, far, 0)), 600),               // Just inside the top
+    (Job.line(Line(-far, far - 1, far - 1, -far)), 0),     // Past the first corner
+    (Job.line(Line(-far, far, far, -far)), 1),             // Through it
+    (Job.line(Line(600 - far, -far, far, far - 600)), 0),  // Past another corner
+    (Job.line(Line(300, 300, 302, 301)), 3),               // Tiny
+    (Job.line(Line(-far, 300, 2, 300)), 3),                // Level, and ends just inside
+    (Job.ellipse(Ellipse(300, 300, r, r)), 0),             // All around it
+    (Job.ellipse(Ellipse(300, 300, r, 302)), 0),           // Thin, and all around it
+    (Job.ellipse(Ellipse(300, 300, 302, r)), 0),
+    (Job.ellipse(Ellipse(-353_554, -353_554, r, r)), 0),  // Past the first corner
+    (Job.ellipse(Ellipse(-353_553, -353_553, r, r)), 2),  // Through it
+    (Job.ellipse(Ellipse(-450_000, -1, r, 1)), 0),        // Thin, and along the top
+    (Job.ellipse(Ellipse(-1, -450_000, 1, r)), 0),        // Thin, and along the side
+    (Job.ellipse(Ellipse(300, -1, r, 0)), 0),             // Flattened, and along the top
+    (Job.ellipse(Ellipse(2 - r, 300, r, 1)), 3),          // Thin, with its tip just inside
+    (Job.ellipse(Ellipse(300, 2 - r, 0, r)), 3),          // Flattened, likewise
+    (Job.ellipse(Ellipse(300, 300, 1, 1)), 4),            // Tiny
+  )
+
+  expect painted(patch, job) == pixel_count
+  expect is_quick(patch, job, pixel_count)
+}
+
+test "a small patch of a large buffer is quick" {
+  patch = Patch(Rect(0, 0, 600, 600)).clip(Rect(299, 299, 302, 302))
+  job = each(
+    Job.fill,
+    Job.line(Line(0, 0, 599, 599)),
+    Job.line(Line(0, 300, 599, 300)),
+    Job.ellipse(Ellipse(300, 150, 290, 150)),
+    Job.ellipse(Ellipse(300, 300, 0, 290)),
+  )
+
+  pixel_count = painted(patch, job)
+  expect pixel_count > 0 and is_quick(patch, job, pixel_count)
+}
+
+// Returns a number from 0 to `limit`, and is as likely to have few digits as many.
+fn any_size(limit: Int, edit rng: random.Rng) -> Int {
+  rng.below((limit >> rng.below(limit.to_radix(2, 1).size)) + 1)
+}
+
+// Returns a patch of any proportions that has a pixel, or that just misses it.
+fn patch_near(x: Int, y: Int, edit rng: random.Rng) -> Patch {
+  width = 1 + any_size(4000, edit rng)
+  height = 1 + any_size(40_000 / width, edit rng)
+  left = x + [1, 0, -width / 2, 1 - width, -width][rng.below(5)]
+  top = y + [1, 0, -height / 2, 1 - height, -height][rng.below(5)]
+  Patch(Rect(left, top, left + width, top + height))
+}
+
+test "any patch near any ellipse is quick" (seed: u64) {
+  var rng = random.new(seed)
+  (a, b) = (any_size(max_radius, edit rng), any_size(max_radius, edit rng))
+  x = rng.below(2 * a + 1) - a
+  patch = patch_near(x, (2 * rng.below(2) - 1) * nearest_height(a, b, x), edit rng)
+  job = Job.ellipse(Ellipse(0, 0, a, b))
+  expect is_quick(patch, job, painted(patch, job))
+}
+
+test "any patch near any line is quick" (seed: u64) {
+  var rng = random.new(seed)
+  reach = max_coordinate - 50_000  // This leaves room for the patch.
+  ends = List.filled_by(4, _ => (2 * rng.below(2) - 1) * any_size(reach, edit rng))
+  line = Line(ends[0], ends[1], ends[2], ends[3])
+  percent = rng.below(101)
+  x = line.x0 + (line.x1 - line.x0) * percent / 100
+  patch = patch_near(x, line.y0 + (line.y1 - line.y0) * percent / 100, edit rng)
+  expect is_quick(patch, :line(line), painted(patch, :line(line)))
+}
