@@ -1,6 +1,9 @@
 // Laws that a caller relies on. They'd catch a fault in the rules for choosing pixels, which the
 // drawing functions' own claims take as given. The package's users can't import this file.
-import ./patchdraw { Color, Ellipse, Line, Patch, Rect, crosses, excess, is_nearest }
+import ./patchdraw {
+  Color, Ellipse, Line, Patch, Rect, crosses, excess, is_nearest, max_coordinate, max_radius,
+  max_stride,
+}
 
 part laws/needle, lemmas/gaps
 
@@ -86,6 +89,37 @@ pub proof fn an_ellipse_is_closed(ellipse: Ellipse, path: [(Int, Int)]) {
 
 pub spec fn shares_a_side(pixel: (Int, Int), other: (Int, Int)) -> Bool {
   distance(pixel.0, other.0) + distance(pixel.1, other.1) == 1
+}
+
+// Bounds that were too large would give the right pixels, and make every patch slower to redraw.
+// Each edge of these touches one of the shape's ends or tips.
+pub proof fn bounds_are_tight(line: Line, ellipse: Ellipse, rect: Rect) {
+  claim if rect.holds(line.x0, line.y0) and rect.holds(line.x1, line.y1) {
+    is_within(line.bounds(), rect)
+  }
+
+  spec (x, y, a, b) = (ellipse.x, ellipse.y, ellipse.x_radius, ellipse.y_radius)
+  spec holds_sides = rect.holds(x - a, y) and rect.holds(x + a, y)
+  claim if holds_sides and rect.holds(x, y - b) and rect.holds(x, y + b) {
+    is_within(ellipse.bounds(), rect)
+  }
+}
+
+pub proof fn a_union_is_tight(first: Rect, second: Rect, rect: Rect) {
+  require is_within(first, rect), is_within(second, rect)
+  claim is_within(first.union(second), rect)
+}
+
+// Says whether all of one rectangle's pixels are in another.
+pub spec fn is_within(inner: Rect, outer: Rect) -> Bool {
+  inner.right <= inner.left
+    or inner.bottom <= inner.top
+    or (outer.holds(inner.left, inner.top) and outer.holds(inner.right - 1, inner.bottom - 1))
+}
+
+// The claims on `new` use the package's constants, so they'd still hold if one of those slipped.
+pub proof fn the_limits_are_as_documented() {
+  claim max_coordinate == 1_000_000_000, max_radius == 500_000, max_stride == 2_000_000_001
 }
 
 // So a buffer is only too short if it lacks one of the frame's pixels.

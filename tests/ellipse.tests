@@ -166,10 +166,10 @@ test "a tile is exact where floats can't tell where the outline enters it" {
 
 test "a centre or a radius that's out of range is refused" {
   far = each(max_coordinate + 1, -max_coordinate - 1, Int.min_value())
-  expect Ellipse(far, 0, 1, 1) fails :coordinate(_)
-  expect Ellipse(0, far, 1, 1) fails :coordinate(_)
+  expect Ellipse(far, 0, 1, 1) fails :coordinate(n) and n == far
+  expect Ellipse(0, far, 1, 1) fails :coordinate(n) and n == far
 
   bad = each(-1, max_radius + 1, Int.max_value())
-  expect Ellipse(0, 0, bad, 1) fails :radius(_)
-  expect Ellipse(0, 0, 1, bad) fails :radius(_)
+  expect Ellipse(0, 0, bad, 1) fails :radius(n) and n == bad
+  expect Ellipse(0, 0, 1, bad) fails :radius(n) and n == bad
 }

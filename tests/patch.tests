@@ -77,12 +77,14 @@ test "a frame can hold every coordinate, and no more" {
 }
 
 test "a stride is refused if rows would overlap or an index overflow" {
-  expect Patch(Rect(0, 0, 4, 4), stride: each(-4, 0, 3, max_stride + 1)) fails :stride(_)
+  bad = each(-4, 0, 3, max_stride + 1)
+  expect Patch(Rect(0, 0, 4, 4), stride: bad) fails :stride(n) and n == bad
 }
 
 test "a refusal says what the limit is" {
   expect "{OutOfRange.coordinate(-2_000_000_000)}"
     == "the coordinate -2000000000 is more than 1000000000 from 0"
+  expect "{OutOfRange.radius(-1)}" == "the radius -1 isn't between 0 and 500000"
   expect "{OutOfRange.stride(3)}" == "the stride 3 isn't between the frame's width and 2000000001"
 }
 
