@@ -45,6 +45,7 @@ pub proof fn a_line_has_no_gaps(line: Line, x: Int, y: Int) {
   claim Shape.line(line).joins(x, y, line.x0, line.y0)
   claim Shape.line(line).joins(x, y, line.x1, line.y1)
 
+  // The reason is the same for each end.
   line_joins_end(line, x, y, line.x0, line.y0)
   line_joins_end(line, x, y, line.x1, line.y1)
 }
@@ -71,6 +72,7 @@ pub proof fn an_ellipse_has_no_gaps(ellipse: Ellipse, x: Int, y: Int, x_side: In
   claim shape.joins(x, y, ellipse.x + x_side * ellipse.x_radius, ellipse.y)
   claim shape.joins(x, y, ellipse.x, ellipse.y + y_side * ellipse.y_radius)
 
+  // The reason is the same for each tip.
   ellipse_joins_tip(ellipse, x, y, ellipse.x + x_side * ellipse.x_radius, ellipse.y)
   ellipse_joins_tip(ellipse, x, y, ellipse.x, ellipse.y + y_side * ellipse.y_radius)
 }

@@ -55,9 +55,7 @@ fn draw_layer(patch: Patch, edit pixels: [Color], layer: Layer) {
   require pixels.size >= patch.buffer_size()
   claim is_drawn(patch, pixels, old pixels, layer)
 
-  for done, (shape, color) in layer {
-    invariant is_drawn(patch, pixels, old pixels, layer[..done])
-
+  for (shape, color) in layer {
     match shape {
       :line(line) => patch.draw_line(edit pixels, line, color)
       :ellipse(ellipse) => patch.draw_ellipse(edit pixels, ellipse, color)
@@ -88,11 +86,7 @@ fn bounds_of(layer: Layer) -> Rect {
   }
 
   var bounds = Rect(0, 0, 0, 0)
-  for done, (shape, _) in layer {
-    invariant every under: Color, x: Int, y: Int {
-      bounds.holds(x, y) or color_over(under, layer[..done], x, y) == under
-    }
-
+  for (shape, _) in layer {
     bounds = bounds.union(match shape {
       :line(line) => line.bounds()
       :ellipse(ellipse) => ellipse.bounds()

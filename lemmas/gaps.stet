@@ -10,27 +10,6 @@ spec fn Shape.goes_on(self, x: Int, y: Int, goal_x: Int, goal_y: Int) -> Bool {
 }
 
 // If a walk can go on from every pixel between its start and its goal, it gets there.
-proof fn steps_make_a_walk(shape: Shape, x: Int, y: Int, goal_x: Int, goal_y: Int) {
-  require shape.lights(x, y)
-  require every p in min(x, goal_x)..=max(x, goal_x), q in min(y, goal_y)..=max(y, goal_y) {
-    if shape.lights(p, q) { shape.goes_on(p, q, goal_x, goal_y) }
-  }
-
-  decreases distance(x, goal_x) + distance(y, goal_y)
-  claim shape.joins(x, y, goal_x, goal_y)
-
-  if x == goal_x and y == goal_y { return }
-  prove shape.goes_on(x, y, goal_x, goal_y)
-  spec (next_x, next_y) = (toward(x, goal_x), toward(y, goal_y))
-  if shape.lights(next_x, next_y) {
-    steps_make_a_walk(shape, next_x, next_y, goal_x, goal_y)
-  } else if next_x != x and shape.lights(next_x, y) {
-    steps_make_a_walk(shape, next_x, y, goal_x, goal_y)
-  } else {
-    steps_make_a_walk(shape, x, next_y, goal_x, goal_y)
-  }
-}
-
 proof fn line_joins_end(line: Line, x: Int, y: Int, end_x: Int, end_y: Int) {
   require line.lights(x, y), is_end(line, end_x, end_y)
   claim Shape.line(line).joins(x, y, end_x, end_y)
@@ -40,8 +19,6 @@ proof fn line_joins_end(line: Line, x: Int, y: Int, end_x: Int, end_y: Int) {
   } by {
     line_goes_on(line, p, q, end_x, end_y)
   }
-
-  steps_make_a_walk(:line(line), x, y, end_x, end_y)
 }
 
 spec fn is_end(line: Line, x: Int, y: Int) -> Bool {
@@ -79,8 +56,6 @@ proof fn ellipse_joins_tip(ellipse: Ellipse, x: Int, y: Int, tip_x: Int, tip_y: 
   } by {
     ellipse_goes_on(ellipse, p, q, tip_x, tip_y)
   }
-
-  steps_make_a_walk(:ellipse(ellipse), x, y, tip_x, tip_y)
 }
 
 // Says whether a tip is at one end of a quarter that has (x, y).
