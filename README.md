@@ -46,12 +46,20 @@ Other libraries break ties and round thin ellipses in other ways, so their pixel
 ## What's proved
 These hold for every shape and patch that's accepted.
 - A draw paints exactly those of the whole shape's pixels that are in the patch, and leaves the rest of the buffer as it was, padding included. So a patch matches a full redraw. `fill` paints exactly the patch.
-- A line has both of its ends, and is the same from either. An ellipse has its four tips. `bounds()` holds every pixel of a shape.
+- If a needle moves, clearing the union of its old and new bounds and drawing the scene into that leaves the whole buffer as a full redraw would. The needle can be any number of shapes, with any number under it and over it. That's proved of the calls in laws/needle.stet, which are the ones shown above. Your program still has to make them: clear to one color, and draw every shape in the same order each time.
+- A line has both of its ends, and is the same from either. It has no gaps: each of its pixels is joined to both ends by pixels that touch at a side or a corner.
+- An ellipse has its four tips, and no gaps: each of its pixels is joined in that way to the tips of its quarter. Paint can't leak out, since every path along rows and columns from the centre to beyond its bounds meets the outline.
+- `bounds()` is the smallest rectangle that holds every pixel of a shape, and `union` is the smallest that holds both of its rectangles. `buffer_size()` ends at the frame's last pixel.
 - Floats only propose where an ellipse enters a patch, and whole numbers confirm it or find it again. So none of this depends on how a float rounds.
-- Numbers are refused exactly when they're outside the limits, and no accepted one causes an overflow or a panic.
+- Numbers are refused exactly when they're outside the limits above, and no accepted one causes an overflow or a panic.
 - Drawing always ends, and never allocates. Each pass of the loops that step along a shape paints a visible pixel that they haven't yet painted.
 
-It's only tested that the time doesn't grow with the shape's size, that a shape has no gaps, that `bounds()` and `union` are no larger than they need to be, and that the demo works. The tests also compare patches with plain versions that draw the whole shape, on a real gauge and up to the largest sizes.
+## What's only tested, or checked at run time
+- **Speed is only tested.** No proof limits the work that comes before those loops. tests/work.tests counts a draw's work, and allows a fixed amount plus a little for each pixel that's painted. It tries round, thin and flattened shapes up to the largest, in tiles and in large patches that they miss. test/million.stet times such draws in built code, against looser limits.
+- **The buffer's size and `index_of`'s pixel are checked on every call,** and the proofs are about calls that pass. Tests show that a short buffer panics at the call, whether the shape hits the patch or misses it.
+- **The demo is only tested,** including its own code for keeping and repainting a scene. So are the number and the message in an `OutOfRange`.
+
+The tests also compare patches with plain versions that draw the whole shape, on a real gauge and up to the largest sizes.
 
 ## Speed
 These times are for one core of a 2.5 GHz Intel Xeon. bench/cab.stet draws a 1920 by 1080 display of twelve gauges, with 256 shapes in each.
@@ -70,6 +78,8 @@ test/million.stet times a million redraws of a 16 by 16 tile that a shape passes
 |-|-|-|
 | Line | 0.06 s | 0.06 s |
 | Ellipse | 0.13 s | 0.12 s |
+
+It also times thin and flattened ellipses, which are as quick at the largest size as at a small one, and shapes that just miss a 4096 by 4096 patch, which take less time than any of those tiles.
 
 bench/odd.stet times tiny and unusual draws. To run a benchmark:
 
