@@ -1,6 +1,7 @@
 #!/bin/sh
-# Adds the package to another project that says `must not panic`, and releases that. An importer's
-# prover assumes less than this project's does, so `stet prove` here can't stand in for it.
+# Has another project prove, of every function that the package offers and for any arguments, that
+# it ends, and doesn't panic or allocate. An importer's prover assumes less than this project's
+# does, so `stet prove` here can't stand in for it.
 set -eu
 
 package=$PWD
@@ -18,10 +19,30 @@ pub module
 
 must not panic
 
-import cab/patchdraw { Color, Ellipse, Line, Patch }
+import cab/patchdraw { Color, Ellipse, Line, OutOfRange, Patch, Rect }
+
+pub fn paint(edit pixels: [Color], frame: [Int; 4], stride: Int?, shape: [Int; 4]) fails OutOfRange {
+  claim never allocates
+  claim terminates
+
+  screen = Patch.new(Rect.new(frame[0], frame[1], frame[2], frame[3]), stride)
+  if pixels.size < screen.buffer_size() { return }
+  screen.draw_line(edit pixels, Line.new(shape[0], shape[1], shape[2], shape[3]), 1)
+  screen.draw_ellipse(edit pixels, Ellipse.new(shape[0], shape[1], shape[2], shape[3]), 1)
+}
+
+pub fn find(screen: Patch, dial: Ellipse, x: Int, y: Int) -> Int? {
+  claim never allocates
+  claim terminates
+
+  shown = screen.area.intersection(dial.bounds())
+  if shown.is_empty() or not shown.has(x, y) { none } else { screen.index_of(x, y) }
+}
 
 pub fn move_needle(screen: Patch, edit pixels: [Color], dial: Ellipse, needle: Line, moved: Line) {
   require pixels.size >= screen.buffer_size()
+  claim never allocates
+  claim terminates
 
   patch = screen.clip(needle.bounds().union(moved.bounds()))
   patch.fill(edit pixels, 0)
@@ -29,5 +50,12 @@ pub fn move_needle(screen: Patch, edit pixels: [Color], dial: Ellipse, needle: L
   patch.draw_line(edit pixels, moved, 1)
 }
 END
+
+# A function that's added to the package has to be called above. This only goes by its name.
+sed -nE 's/^pub (inline |simd )?fn ([A-Za-z_.]+).*/\2/p' "$package"/patchdraw.stet "$package"/parts/* |
+  while read -r name; do
+    case $name in *.new) call=$name ;; *) call=${name#*.} ;; esac
+    grep -qF "$call(" display.stet || { echo "test/importer.sh doesn't call $name" >&2; exit 1; }
+  done
 
 stet release
