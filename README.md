@@ -51,7 +51,7 @@ These hold for every shape and patch that's accepted.
 - An ellipse has its four tips, and no gaps: each of its pixels is joined in that way to the tips of its quarter. Paint can't leak out, since every path along rows and columns from the centre to beyond its bounds meets the outline.
 - `bounds()` is the smallest rectangle that holds every pixel of a shape, and `union` is the smallest that holds both of its rectangles. `buffer_size()` ends at the frame's last pixel.
 - Floats only propose where an ellipse enters a patch, and whole numbers confirm it or find it again. So none of this depends on how a float rounds.
-- Numbers are refused exactly when they're outside the limits above, and no accepted one causes an overflow or a panic.
+- Numbers are refused exactly when they're outside the limits above, and no accepted one causes an overflow or a panic. So a program that says `must not panic` can use the package, if it shows that its buffer is long enough.
 - Drawing always ends, and never allocates. Each pass of the loops that step along a shape paints a visible pixel that they haven't yet painted.
 
 ## What's only tested, or checked at run time

@@ -51,7 +51,7 @@ proof fn pixel_has_one_place(patch: Patch, x: Int, y: Int) {
   require patch.frame.holds(x, y)
 
   spec index = patch.index_for(x, y)
-  claim 0 <= index < patch.buffer_size()
+  claim 0 <= index < patch.end_index()
   claim patch.x_at(index) == x and patch.y_at(index) == y
   claim every i: Int {
     if i >= 0 and patch.x_at(i) == x and patch.y_at(i) == y { i == index }
@@ -62,14 +62,14 @@ proof fn same_layout(patch: Patch, other: Patch) {
   require patch.frame == other.frame, patch.stride == other.stride
   claim every i: Int { patch.x_at(i) == other.x_at(i) }
   claim every i: Int { patch.y_at(i) == other.y_at(i) }
-  claim patch.buffer_size() == other.buffer_size()
+  claim patch.end_index() == other.end_index()
 }
 
 proof fn view_has_one_place(patch: Patch, view: View, u: Int, v: Int) {
   require patch.shows(view, u, v)
 
   spec index = patch.place(view, u, v)
-  claim 0 <= index < patch.buffer_size()
+  claim 0 <= index < patch.end_index()
   claim patch.covers(index), patch.u_at(view, index) == u, patch.v_at(view, index) == v
   claim every i: Int {
     if i >= 0 and patch.u_at(view, i) == u and patch.v_at(view, i) == v { i == index }
@@ -82,10 +82,10 @@ proof fn view_has_one_place(patch: Patch, view: View, u: Int, v: Int) {
 proof fn area_is_rows(patch: Patch, first: Int, end: Int) {
   spec (area, width) = (patch.area, patch.area.right - patch.area.left)
 
-  require not area.is_empty(), first == patch.index_for(area.left, area.top)
+  require area.has_pixels(), first == patch.index_for(area.left, area.top)
   require end == patch.index_for(area.right - 1, area.bottom - 1) + 1
 
-  claim 0 <= first, first + width <= end <= patch.buffer_size()
+  claim 0 <= first, first + width <= end <= patch.end_index()
   claim (end - first - width) % patch.stride == 0
   claim every i: Int {
     if i >= 0 {

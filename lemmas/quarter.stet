@@ -52,7 +52,7 @@ spec fn Quarter.touches(self, pen: Pen, index: Int) -> Bool {
 }
 
 spec fn Quarter.can_paint(self, pen: Pen) -> Bool {
-  (size, sum) = (@patch.buffer_size(), 2 * @patch.place(@view, 0, 0))
+  (size, sum) = (@patch.end_index(), 2 * @patch.place(@view, 0, 0))
   0 <= pen.at < size
     and (not @is_mirrored
       or (0 <= pen.mirror_at < size

@@ -76,7 +76,7 @@ pub inline fn Patch.draw_ellipse(self, edit pixels: [Color], ellipse: Ellipse, c
 
 // Draws any ellipse. It's kept apart so that draw_ellipse's callers only inline the test of bounds.
 fn Patch.draw_near_ellipse(self, edit pixels: [Color], ellipse: Ellipse, color: Color) {
-  proved require pixels.size >= @buffer_size()
+  proved require pixels.size >= @end_index()
   claim is_painted(pixels, old pixels, color, i => ellipse.paints(self, i))
 
   proof same_layout(self, @clip(ellipse.bounds()))
@@ -107,8 +107,9 @@ fn Patch.draw_near_ellipse(self, edit pixels: [Color], ellipse: Ellipse, color: 
 
 // Draws an ellipse that's wholly in the patch, with one walk for all four quarters.
 fn Patch.draw_whole(self, edit pixels: [Color], ellipse: Ellipse, color: Color) {
-  proved require pixels.size >= @buffer_size(), ellipse.x_radius >= 1, ellipse.y_radius >= 1
-  proved require @area.contains(ellipse.bounds())
+  proved require pixels.size >= @end_index(), ellipse.x_radius >= 1, ellipse.y_radius >= 1
+  proved require @area.holds(ellipse.x - ellipse.x_radius, ellipse.y - ellipse.y_radius)
+  proved require @area.holds(ellipse.x + ellipse.x_radius, ellipse.y + ellipse.y_radius)
   claim is_painted(pixels, old pixels, color, i => ellipse.paints(self, i))
 
   view = View { x: ellipse.x, y: ellipse.y, flips_x: false, flips_y: false, swaps: false }
@@ -127,7 +128,7 @@ fn Patch.draw_quarter(
   flips_y: Bool,
   color: Color,
 ) {
-  proved require pixels.size >= @buffer_size(), ellipse.x_radius >= 1, ellipse.y_radius >= 1
+  proved require pixels.size >= @end_index(), ellipse.x_radius >= 1, ellipse.y_radius >= 1
   claim is_painted(pixels, old pixels, color, i => ellipse.paints_in(self, flips_x, flips_y, i))
 
   view = View { x: ellipse.x, y: ellipse.y, flips_x, flips_y, swaps: false }

@@ -84,7 +84,7 @@ pub inline fn Patch.draw_line(self, edit pixels: [Color], line: Line, color: Col
 
 // Draws any line, by working out which part of it is in the patch.
 fn Patch.cut_line(self, edit pixels: [Color], line: Line, color: Color) {
-  proved require pixels.size >= @buffer_size()
+  proved require pixels.size >= @end_index()
   claim is_painted(pixels, old pixels, color, i => line.paints(self, i))
 
   visible = @clip(line.bounds())

@@ -72,6 +72,8 @@ pub fn Patch.clip(self, rect: Rect) -> Patch {
 
 // Returns the least size of a buffer for this frame. Its last row needs no padding.
 pub inline fn Patch.buffer_size(self) -> Int {
+  claim result == @end_index()
+
   (width, height) = (@frame.right - @frame.left, @frame.bottom - @frame.top)
   if min(width, height) == 0 { 0 } else { (height - 1) * @stride + width }
 }
@@ -86,6 +88,12 @@ pub fn Patch.index_of(self, x: Int, y: Int) -> Int {
 
 pub spec fn Patch.index_for(self, x: Int, y: Int) -> Int {
   (y - @frame.top) * @stride + (x - @frame.left)
+}
+
+// The index that's just past the frame's last pixel. A `proved require` has to use this and not
+// `buffer_size`, since an importer's `must not panic` can't rely on one that calls ordinary code.
+pub spec fn Patch.end_index(self) -> Int {
+  if @frame.has_pixels() { @index_for(@frame.right - 1, @frame.bottom - 1) + 1 } else { 0 }
 }
 
 // The pixel that an item of the buffer stands for. Padding is to the right of the frame, and any

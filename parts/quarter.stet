@@ -31,7 +31,7 @@ inline fn Arc.v_slope_at(self, v: Radius) -> Int {
 
 // Paints the path from a spot on it until it leaves the window.
 inline fn Quarter.walk(self, edit pixels: [Color], first: Spot, color: Color) {
-  proved require pixels.size >= @patch.buffer_size(), @is_valid(), @window.holds(first.u, first.v)
+  proved require pixels.size >= @patch.end_index(), @is_valid(), @window.holds(first.u, first.v)
   proved require @arc.has_spot(first),
     @arc.enters_at(@window.u_min, @window.v_max, first.u, first.v)
   claim is_painted(pixels, old pixels, color, i => @paints(i))
@@ -115,7 +115,7 @@ inline fn Quarter.walk(self, edit pixels: [Color], first: Spot, color: Color) {
 }
 
 inline fn Quarter.paint(self, edit pixels: [Color], pen: Pen, color: Color) {
-  proved require pixels.size >= @patch.buffer_size(), @is_valid(), @can_paint(pen)
+  proved require pixels.size >= @patch.end_index(), @is_valid(), @can_paint(pen)
   claim is_painted(pixels, old pixels, color, i => @touches(pen, i))
 
   if not @is_mirrored {

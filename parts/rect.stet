@@ -13,7 +13,13 @@ pub fn Rect.has(self, x: Int, y: Int) -> Bool { @left <= x < @right and @top <= 
 // The same for claims, whose numbers may not fit in an Int.
 pub spec fn Rect.holds(self, x: Int, y: Int) -> Bool { @left <= x < @right and @top <= y < @bottom }
 
-pub fn Rect.is_empty(self) -> Bool { @right <= @left or @bottom <= @top }
+pub fn Rect.is_empty(self) -> Bool {
+  claim result == not @has_pixels()
+
+  @right <= @left or @bottom <= @top
+}
+
+pub spec fn Rect.has_pixels(self) -> Bool { @holds(@left, @top) }
 
 inline fn Rect.contains(self, other: Rect) -> Bool {
   @left <= other.left and other.right <= @right and @top <= other.top and other.bottom <= @bottom

@@ -25,7 +25,7 @@ inline fn Slope.error_at(self, u: Length, v: Length) -> Int {
 
 // Paints the part of the line that's in the patch, after working out where it enters and leaves.
 inline fn Patch.cut_slope(self, edit pixels: [Color], view: View, slope: Slope, color: Color) {
-  proved require pixels.size >= @buffer_size(), not @area.is_empty()
+  proved require pixels.size >= @end_index(), @area.has_pixels()
   proved require @shows_only(view, slope.run, slope.rise)
   claim is_painted(pixels, old pixels, color, i => slope.paints(self, view, i))
 
@@ -71,7 +71,7 @@ inline fn Patch.walk_slope(
   last_u: Length,
   color: Color,
 ) {
-  proved require pixels.size >= @buffer_size(), first_u <= last_u, slope.lights(first_u, first_v)
+  proved require pixels.size >= @end_index(), first_u <= last_u, slope.lights(first_u, first_v)
   proved require every u: Int, v: Int {
     if first_u <= u <= last_u and slope.lights(u, v) { @shows(view, u, v) }
   }
