@@ -14,5 +14,5 @@
 
 ## Other rules
 - A rectangle whose edges meet or cross is empty, and isn't an error. An empty frame needs no buffer.
-- A frame's right and bottom edges may be one past the largest coordinate, so that it can hold that pixel. A rectangle for `clip` can have any edges.
+- A rectangle for `clip` can have any edges.
 - Only an ellipse's centre has to be in the coordinate range. Its outline may go beyond, where no frame can show it.

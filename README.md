@@ -34,7 +34,7 @@ The demo animates a steam locomotive's three gauges in that way, and saves the l
 ## Buffers and limits
 - A pixel is a u32, with its channels in any order, and drawing overwrites it. Rows run from the top down. A `Rect` leaves out its right and bottom edges.
 - `Patch(frame)` says which pixels your buffer holds: the screen, or a tile from anywhere in the plane. If its rows are padded, write `Patch(frame, stride: n)`, with n in pixels. `clip` narrows a patch to any rectangle.
-- Coordinates run from -1,000,000,000 to 1,000,000,000, radii from 0 to 500,000, and a stride from the frame's width to 2,000,000,001. `Line`, `Ellipse` and `Patch` fail with `OutOfRange` for anything else.
+- Coordinates run from -1,000,000,000 to 1,000,000,000, radii from 0 to 500,000, and a stride from the frame's width to 2,000,000,001. A frame's right and bottom edges may be one past the largest coordinate, so that it can hold that pixel. `Line`, `Ellipse` and `Patch` fail with `OutOfRange` for anything else.
 - A buffer that's shorter than `buffer_size()` is a bug in the caller, and panics before anything is drawn. That's checked on every call. So is the pixel that you give `index_of(x, y)`, which has to be in the frame.
 
 ## Which pixels
@@ -49,15 +49,16 @@ These hold for every shape and patch that's accepted.
 - If a needle moves, clearing the union of its old and new bounds and drawing the scene into that leaves the whole buffer as a full redraw would. The needle can be any number of shapes, with any number under it and over it. That's proved of the calls in laws/needle.stet, which are the ones shown above. Your program still has to make them: clear to one color, and draw every shape in the same order each time.
 - A line has both of its ends, and is the same from either. It has no gaps: each of its pixels is joined to both ends by pixels that touch at a side or a corner.
 - An ellipse has its four tips, and no gaps: each of its pixels is joined in that way to the tips of its quarter. Paint can't leak out, since every path along rows and columns from the centre to beyond its bounds meets the outline.
-- `bounds()` is the smallest rectangle that holds every pixel of a shape, and `union` is the smallest that holds both of its rectangles. `buffer_size()` ends at the frame's last pixel.
+- `bounds()` is the smallest rectangle that holds every pixel of a shape, and `union` is the smallest that holds both of its rectangles. `buffer_size()` ends at the frame's last pixel, and is 0 for an empty frame.
 - Floats only propose where an ellipse enters a patch, and whole numbers confirm it or find it again. So none of this depends on how a float rounds.
-- Numbers are refused exactly when they're outside the limits above, and no accepted one causes an overflow or a panic. So a program that says `must not panic` can use the package, if it shows that its buffer is long enough.
+- Numbers are refused exactly when they're outside the limits above, and the `OutOfRange` has one that is.
+- No number that's accepted causes an overflow or a panic. So a program that says `must not panic` can use the package, if it shows that its buffer is long enough.
 - Drawing always ends, and never allocates. Each pass of the loops that step along a shape paints a visible pixel that they haven't yet painted.
 
 ## What's only tested, or checked at run time
 - **Speed is only tested.** No proof limits the work that comes before those loops. tests/work.tests counts a draw's work, and allows a fixed amount plus a little for each pixel that's painted. It tries round, thin and flattened shapes up to the largest, in tiles and in large patches that they miss. test/million.stet times such draws in built code, against looser limits.
 - **The buffer's size and `index_of`'s pixel are checked on every call,** and the proofs are about calls that pass. Tests show that a short buffer panics at the call, whether the shape hits the patch or misses it.
-- **The demo is only tested,** including its own code for keeping and repainting a scene. So are the number and the message in an `OutOfRange`.
+- **The demo is only tested,** including its own code for keeping and repainting a scene. So is the wording of an `OutOfRange`.
 
 The tests also compare patches with plain versions that draw the whole shape, on a real gauge and up to the largest sizes.
 

@@ -42,6 +42,7 @@ OutOfRange is Shown {
 }
 
 spec fn is_coordinate(n: Int) -> Bool { -max_coordinate <= n <= max_coordinate }
+spec fn is_radius(n: Int) -> Bool { 0 <= n <= max_radius }
 
 fn coordinate(n: Int) -> Coordinate fails OutOfRange { Coordinate.of(n) else fail :coordinate(n) }
 

@@ -13,11 +13,16 @@ pub type Ellipse {
 }
 
 pub fn Ellipse.new(x: Int, y: Int, x_radius: Int, y_radius: Int) -> Ellipse fails OutOfRange {
-  spec are_radii = 0 <= x_radius <= max_radius and 0 <= y_radius <= max_radius
-  claim succeeds == (is_coordinate(x) and is_coordinate(y) and are_radii)
+  claim succeeds
+    == (is_coordinate(x) and is_coordinate(y) and is_radius(x_radius) and is_radius(y_radius))
   claim if succeeds {
     (result.x, result.y, result.x_radius, result.y_radius) == (x, y, x_radius, y_radius)
+  } else {
+    (fails :coordinate(n) and not is_coordinate(n) and (n == x or n == y))
+      or (fails :radius(n) and not is_radius(n) and (n == x_radius or n == y_radius))
   }
+
+  claim never allocates
 
   Ellipse {
     x: coordinate(x),

@@ -17,7 +17,11 @@ pub fn Line.new(x0: Int, y0: Int, x1: Int, y1: Int) -> Line fails OutOfRange {
     == (is_coordinate(x0) and is_coordinate(y0) and is_coordinate(x1) and is_coordinate(y1))
   claim if succeeds {
     (result.x0, result.y0, result.x1, result.y1) == (x0, y0, x1, y1)
+  } else {
+    fails :coordinate(n) and not is_coordinate(n) and (n == x0 or n == y0 or n == x1 or n == y1)
   }
+
+  claim never allocates
 
   Line { x0: coordinate(x0), y0: coordinate(y0), x1: coordinate(x1), y1: coordinate(y1) }
 }

@@ -26,10 +26,17 @@ pub fn Patch.new(frame: Rect, stride: Int? = none) -> Patch fails OutOfRange {
   spec columns = max(frame.right - frame.left, 0)
   spec asked = if stride is some(n) { n } else { columns }
   claim succeeds == (is_frame(frame) and columns <= asked <= max_stride)
-  claim if succeeds and frame.is_empty() { result.area.is_empty() }
+  claim if succeeds and frame.is_empty() { result.frame.is_empty() }
   claim if succeeds and not frame.is_empty() {
     result.frame == frame and result.area == frame and result.stride == asked
   }
+
+  claim if fails {
+    (fails :coordinate(n) and is_bad_edge(frame, n))
+      or (fails :stride(n) and n == asked and not (columns <= n <= max_stride))
+  }
+
+  claim never allocates
 
   left = coordinate(frame.left)
   top = coordinate(frame.top)
@@ -48,8 +55,15 @@ pub fn Patch.new(frame: Rect, stride: Int? = none) -> Patch fails OutOfRange {
 spec fn is_frame(rect: Rect) -> Bool {
   is_coordinate(rect.left)
     and is_coordinate(rect.top)
-    and -max_coordinate <= rect.right <= max_coordinate + 1
-    and -max_coordinate <= rect.bottom <= max_coordinate + 1
+    and is_far_edge(rect.right)
+    and is_far_edge(rect.bottom)
+}
+
+spec fn is_far_edge(n: Int) -> Bool { -max_coordinate <= n <= max_coordinate + 1 }
+
+spec fn is_bad_edge(rect: Rect, n: Int) -> Bool {
+  ((n == rect.left or n == rect.top) and not is_coordinate(n))
+    or ((n == rect.right or n == rect.bottom) and not is_far_edge(n))
 }
 
 // A right or bottom edge is one past its last pixel, so it may be one past the last coordinate.
