@@ -48,7 +48,7 @@ These hold for every shape and patch that's accepted.
 - A draw paints exactly those of the whole shape's pixels that are in the patch, and leaves the rest of the buffer as it was, padding included. So a patch matches a full redraw. `fill` paints exactly the patch.
 - If a needle moves, clearing the union of its old and new bounds and drawing the scene into that leaves the whole buffer as a full redraw would. The needle can be any number of shapes, with any number under it and over it. That's proved of the calls in laws/needle.stet, which are the ones shown above. Your program still has to make them: clear to one color, and draw every shape in the same order each time.
 - A line has both of its ends, and is the same from either. It has no gaps: each of its pixels is joined to both ends by pixels that touch at a side or a corner.
-- An ellipse has its four tips, and no gaps: each of its pixels is joined in that way to the tips of its quarter. Paint can't leak out, since every path along rows and columns from the centre to beyond its bounds meets the outline.
+- An ellipse has its four tips, and no gaps: each of its pixels is joined in that way to the tips of its quarter. Paint can't leak out, since every path along rows and columns from the centre to beyond its bounds meets the outline. Whole radii never give a tie.
 - `bounds()` is the smallest rectangle that holds every pixel of a shape, and `union` is the smallest that holds both of its rectangles. `buffer_size()` ends at the frame's last pixel, and is 0 for an empty frame.
 - Floats only propose where an ellipse enters a patch, and whole numbers confirm it or find it again. So none of this depends on how a float rounds.
 - Numbers are refused exactly when they're outside the limits above, and the `OutOfRange` has one that is.

@@ -5,7 +5,7 @@ import ./patchdraw {
   max_stride,
 }
 
-part laws/needle, lemmas/gaps
+part laws/needle, lemmas/gaps, lemmas/ties
 
 pub type Shape = line(Line) | ellipse(Ellipse)
 
@@ -60,6 +60,15 @@ pub proof fn an_ellipse_has_its_tips(ellipse: Ellipse) {
   spec (x, y, a, b) = (ellipse.x, ellipse.y, ellipse.x_radius, ellipse.y_radius)
   claim ellipse.lights(x - a, y), ellipse.lights(x + a, y)
   claim ellipse.lights(x, y - b), ellipse.lights(x, y + b)
+}
+
+// The curve with radii a and b never crosses column u half way between two pixels. With the radii
+// swapped, the same goes for a row.
+pub proof fn whole_radii_give_no_tie(a: Int, b: Int, u: Int, v: Int) {
+  require a >= 1, b >= 1
+  claim excess(a, b, 2 * u, 2 * v + 1) != 0
+
+  no_point_is_half_way(a, b, u, 2 * v + 1)
 }
 
 // Each of an ellipse's pixels is joined to the tips at both ends of its quarter. A tip is in two
