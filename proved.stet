@@ -155,6 +155,14 @@ pub fn redraw_both_ways(
       == if rect.holds(screen.x_at(i), screen.y_at(i)) { full[i] } else { (old patched)[i] }
   }
 
+  claim every i in 0..full.size {
+    if ellipse.paints(screen, i) {
+      full[i] == colors.1
+    } else {
+      full[i] == if line.paints(screen, i) { colors.0 } else { (old full)[i] }
+    }
+  }
+
   screen.draw_line(edit full, line, colors.0)
   screen.draw_ellipse(edit full, ellipse, colors.1)
 

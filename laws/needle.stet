@@ -21,6 +21,11 @@ pub fn move_needle_both_ways(
   claim never panics
   claim never allocates
   claim patched == full
+  claim every i in 0..patched.size {
+    if screen.covers(i) {
+      patched[i] == scene.color_at(moved, screen.x_at(i), screen.y_at(i))
+    }
+  }
 
   scene.repaint(screen, edit full, moved)
 
