@@ -56,7 +56,7 @@ These hold for every shape and patch that's accepted.
 - Drawing always ends, and never allocates. Each pass of the loops that step along a shape paints a visible pixel that they haven't yet painted.
 
 ## What's only tested, or checked at run time
-- **Speed is only tested.** No proof limits the work that comes before those loops. tests/work.tests counts a draw's work, and allows a fixed amount plus a little for each pixel that's painted. It tries round, thin and flattened shapes up to the largest, in tiles and in large patches that they miss. test/million.stet times such draws in built code, against looser limits.
+- **Speed is only tested.** No proof limits the work that comes before those loops. tests/work.tests counts a draw's work, and allows a fixed amount plus a little for each pixel that's painted. It tries round, thin and flattened shapes up to the largest, in tiles and in large patches that they miss, and large shapes that are drawn whole. test/million.stet times such draws in built code, against looser limits.
 - **The buffer's size and `index_of`'s pixel are checked on every call,** and the proofs are about calls that pass. Tests show that a short buffer panics at the call, whether the shape hits the patch or misses it.
 - **The demo is only tested,** including its own code for keeping and repainting a scene. So is the wording of an `OutOfRange`.
 

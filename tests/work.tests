@@ -106,6 +106,16 @@ test "a large patch is quick if the shape misses it, or has only a few pixels in
   expect is_quick(patch, job, pixel_count)
 }
 
+// A shape that fits is drawn by other code than one that's cut.
+test "a large shape that just fits in the patch, or just doesn't, is quick" {
+  sizes = [1, 40, 700]
+  (a, b) = (each(sizes), each(sizes))
+  job = each(Job.ellipse(Ellipse(0, 0, a, b)), Job.line(Line(-a, -b, a, b)))
+  patch = Patch(Rect(each(-a, 1 - a), -b, a + 1, b + 1))
+  pixel_count = painted(patch, job)
+  expect pixel_count > 0 and is_quick(patch, job, pixel_count)
+}
+
 test "a small patch of a large buffer is quick" {
   patch = Patch(Rect(0, 0, 600, 600)).clip(Rect(299, 299, 302, 302))
   job = each(
