@@ -31,3 +31,28 @@ test "a real gauge matches the slow way, whole and in patches" {
 
   expect pixels.has(ink) and pixels == inked(screen, clip, points)
 }
+
+test "a drawing paints each of its shapes in its own color, with the later ones on top" {
+  var drawing = Drawing()
+  drawing.add_ellipse((0, 0), (9, 4), 1)
+  drawing.add_line((-3, -7), (5, 8), 2)
+  drawing.add_ellipse((2, 1), (3, 3), 3)
+  strokes = [
+    whole_ellipse(Ellipse(0, 0, 9, 4)),
+    whole_line(Line(-3, -7, 5, 8)),
+    whole_ellipse(Ellipse(2, 1, 3, 3)),
+  ]
+
+  // The second patch is beyond the line's bounds, and the third beyond the ellipses'.
+  screen = Patch(Rect(-10, -10, 11, 11))
+  clip = each(screen.frame, Rect(6, -9, 11, 9), Rect(-9, 5, 9, 9))
+  var pixels = blank(screen), expected = blank(screen)
+  for position, points in strokes {
+    for (x, y) in points {
+      if clip.has(x, y) { expected[screen.index_of(x, y)] = Color(position + 1) }
+    }
+  }
+
+  drawing.paint(screen.clip(clip), edit pixels)
+  expect pixels != blank(screen) and pixels == expected
+}
