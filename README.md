@@ -53,7 +53,8 @@ These hold for every shape and patch that's accepted.
 - Floats only propose where an ellipse enters a patch, and whole numbers confirm it or find it again. So none of this depends on how a float rounds.
 - Numbers are refused exactly when they're outside the limits above, and the `OutOfRange` has one that is.
 - No number that's accepted causes an overflow or a panic. So a program that says `must not panic` can use the package, if it shows that its buffer is long enough.
-- Drawing always ends, and never allocates. Each pass of the loops that step along a shape paints a visible pixel that they haven't yet painted.
+- Drawing always ends. It never allocates, and nor does making a shape or a patch, except in a JavaScript build (see Speed).
+- Each pass of the loops that step along a shape paints a visible pixel that they haven't yet painted.
 
 ## What's only tested, or checked at run time
 - **Speed is only tested.** No proof limits the work that comes before those loops. tests/work.tests counts a draw's work, and allows a fixed amount plus a little for each pixel that's painted. It tries round, thin and flattened shapes up to the largest, in tiles and in large patches that they miss, and large shapes that are drawn whole. test/million.stet times such draws in built code, against looser limits.
@@ -81,6 +82,8 @@ test/million.stet times a million redraws of a 16 by 16 tile that a shape passes
 | Ellipse | 0.13 s | 0.12 s |
 
 It also times thin and flattened ellipses, which are as quick at the largest size as at a small one, and shapes that just miss a 4096 by 4096 patch, which take less time than any of those tiles.
+
+For a web page or node, build to Wasm. JavaScript gives the same pixels, but its wide integers are on the heap. A million redraws of a tile on the largest ellipse took 15 s as JavaScript, and 0.15 s as Wasm.
 
 bench/odd.stet times tiny and unusual draws. To run a benchmark:
 
