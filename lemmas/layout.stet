@@ -75,6 +75,7 @@ proof fn view_has_one_place(patch: Patch, view: View, u: Int, v: Int) {
     if i >= 0 and patch.u_at(view, i) == u and patch.v_at(view, i) == v { i == index }
   }
 
+  // A view only renames the plane's pixels.
   pixel_has_one_place(patch, view.x_of(u, v), view.y_of(u, v))
 }
 
@@ -92,12 +93,6 @@ proof fn area_is_rows(patch: Patch, first: Int, end: Int) {
       patch.covers(i) == (first <= i < end and (i - first) % patch.stride < width)
     }
   }
-}
-
-proof fn places_are_mirrored(patch: Patch, view: View, u: Int, v: Int) {
-  spec sum = 2 * patch.place(view, 0, 0)
-  claim patch.place(view, -u, -v) == sum - patch.place(view, u, v)
-  claim patch.place(view, u, -v) == sum - patch.place(view, -u, v)
 }
 
 proof fn places_are_a_row_apart(patch: Patch, view: View, u: Int, v: Int) {

@@ -75,7 +75,6 @@ proof fn pen_touches_its_pixel(quarter: Quarter, pen: Pen, u: Int, v: Int) {
   view_has_one_place(patch, view, -u, v)
   view_has_one_place(patch, view, u, -v)
   view_has_one_place(patch, view, -u, -v)
-  places_are_mirrored(patch, view, u, v)
 }
 
 proof fn walk_starts(quarter: Quarter, u: Int, v: Int) {

@@ -35,9 +35,6 @@ proof fn both_are_even(x: Int, y: Int, n: Int) {
 
 proof fn square_leaves_parity(n: Int) {
   claim n * n % 4 == if n % 2 == 0 { 0 } else { 1 }
-
-  spec half = n.floor_div(2)
-  prove n * n == if n % 2 == 0 { 4 * (half * half) } else { 4 * (half * half + half) + 1 }
 }
 
 proof fn a_factor_is_even(x: Int, y: Int) {

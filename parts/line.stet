@@ -79,7 +79,7 @@ pub inline fn Patch.draw_line(self, edit pixels: [Color], line: Line, color: Col
     view = line.view(height > width)
     slope = Slope.of(view, max(width, height), min(width, height))
     proof slope_is_line(line, view, slope)
-    proof slope_stays_in_bounds(slope)
+    proof slope_stays_in_bounds(slope)  // So the whole walk is in the patch.
     @walk_slope(edit pixels, view, slope, 0, 0, max(width, height), color)
   } else {
     @cut_line(edit pixels, line, color)

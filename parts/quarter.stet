@@ -53,9 +53,9 @@ inline fn Quarter.walk(self, edit pixels: [Color], first: Spot, color: Color) {
 
   // The flat stretch. In each loop the pen is at (u, v), and the path is painted up to there.
   while pen.u_slope + pen.v_slope <= aa + bb {
-    invariant @is_small(pen)
-    invariant @holds(pen, u, v)
-    invariant is_painted(pixels, old pixels, color, i => @paints_before(u, v, i))
+    invariant @is_small(pen)  // A build needs this to drop the overflow guards.
+    invariant @holds(pen, u, v)  // The pen is at (u, v).
+    invariant is_painted(pixels, old pixels, color, i => @paints_before(u, v, i))  // Done so far
     decreases max_term - pen.u_slope - pen.v_slope
 
     proof walk_advances(self, pen, u, v)
@@ -72,9 +72,9 @@ inline fn Quarter.walk(self, edit pixels: [Color], first: Spot, color: Color) {
 
   // The bend.
   while pen.u_slope + pen.v_slope < 5 * aa + 3 * bb {
-    invariant @is_small(pen)
-    invariant @holds(pen, u, v)
-    invariant is_painted(pixels, old pixels, color, i => @paints_before(u, v, i))
+    invariant @is_small(pen)  // A build needs this to drop the overflow guards.
+    invariant @holds(pen, u, v)  // The pen is at (u, v).
+    invariant is_painted(pixels, old pixels, color, i => @paints_before(u, v, i))  // Done so far
     decreases max_term - pen.u_slope - pen.v_slope
 
     proof walk_advances(self, pen, u, v)
@@ -97,8 +97,8 @@ inline fn Quarter.walk(self, edit pixels: [Color], first: Spot, color: Color) {
   // The steep stretch.
   loop {
     invariant @is_small(pen), pen.u_slope + pen.v_slope >= 5 * aa + 3 * bb
-    invariant @holds(pen, u, v)
-    invariant is_painted(pixels, old pixels, color, i => @paints_before(u, v, i))
+    invariant @holds(pen, u, v)  // The pen is at (u, v).
+    invariant is_painted(pixels, old pixels, color, i => @paints_before(u, v, i))  // Done so far
     decreases max_term - pen.u_slope - pen.v_slope
 
     proof walk_advances(self, pen, u, v)
