@@ -1,19 +1,18 @@
 # Notes
 
 ## Open questions
-- SPEC.md speaks of "lines and upright ellipses". This is read as outlines, one pixel wide. There are no filled ellipses, thick strokes or arcs.
-- An ellipse has a whole-pixel centre and whole-pixel radii, so its width and height are odd. Is one that's an even number of pixels across ever needed?
-- Does the display ever run as JavaScript? This is read as no, since SPEC.md asks for low-level code. Such a build allocates as it draws, and is slow for huge ellipses. Avoiding that would take much smaller limits, or separate arithmetic for it.
+None.
 
 ## Rules that must always hold
-1. A patch gets exactly the pixels that drawing the whole shape would have put there, so patches join without a seam. That goes for thin and flattened shapes too.
+1. A patch gets exactly the pixels that drawing the whole shape would have put there, so patches join without a seam. That goes for thin, flattened and solid shapes too.
 2. Nothing outside the patch is touched.
-3. A shape has no gaps, and reaches its ends: a line's two endpoints, and an ellipse's four tips.
-4. A number that's too large is refused. Nothing that's accepted overflows or crashes.
-5. A small patch is quick to draw, however large the shape is.
-6. Drawing never allocates, in native code or Wasm.
+3. A shape has no gaps, and reaches its ends: a line's two endpoints, an ellipse's four tips, and a triangle's three corners. Only a ring or a sector may be in pieces, or empty.
+4. A number that's outside its range is refused, and so is the direction (0, 0). Nothing that's accepted overflows or crashes.
+5. A small patch is quick to draw, however large the shape is. A solid shape may cost a fixed amount, plus a little for each pixel that's painted and each row that the patch shares with its bounds. A patch that's wholly inside a ring's hole costs only the fixed amount.
+6. Drawing never allocates, in native code or Wasm, which is all that the display runs as. Nor does making a shape.
+7. Pieces fit, with no pixel missed and none shared. A ring and its hole make exactly the solid ellipse. Sectors that follow one another once round make exactly the shape that they were cut from.
 
 ## Other rules
 - A rectangle whose edges meet or cross is empty, and isn't an error. An empty frame needs no buffer.
 - A rectangle for `clip` can have any edges.
-- Only an ellipse's centre has to be in the coordinate range. Its outline may go beyond, where no frame can show it.
+- Only the centre of an ellipse, a ring or a sector has to be in the coordinate range. Its pixels may go beyond, where no frame can show them.
