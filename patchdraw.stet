@@ -1,5 +1,6 @@
-// Draws lines and upright ellipses into any rectangular patch of a caller's pixel buffer, with
-// exactly the pixels that a full redraw would put there. x grows to the right, and y grows down.
+// Draws lines, upright ellipses and solid shapes into any rectangular patch of a caller's pixel
+// buffer, with exactly the pixels that a full redraw would put there. x grows to the right, and y
+// grows down.
 
 pub module
 
@@ -9,6 +10,7 @@ must not panic
 part parts/rect, parts/patch, parts/fill, parts/view
 part parts/line, parts/slope
 part parts/ellipse, parts/arc, parts/entry, parts/quarter
+part parts/span, parts/solid
 part lemmas/layout, lemmas/slope, lemmas/arc, lemmas/quarter
 
 // A line's error term multiplies its width by its height. At this limit that's 4 * 10^18, which

@@ -46,6 +46,7 @@ pub fn move_needle(screen: Patch, edit pixels: [Color], dial: Ellipse, needle: L
 
   patch = screen.clip(needle.bounds().union(moved.bounds()))
   patch.fill(edit pixels, 0)
+  patch.draw_solid_ellipse(edit pixels, dial, 2)
   patch.draw_ellipse(edit pixels, dial, 1)
   patch.draw_line(edit pixels, moved, 1)
 }

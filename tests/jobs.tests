@@ -1,13 +1,31 @@
-// The package's three ways to paint, as one value, for tests that treat them all alike.
-import patchdraw { Color, Ellipse, Line, Patch }
-import ./pictures { ink }
+// The package's ways to paint, as one value, for tests that treat them all alike.
+import patchdraw { Color, Ellipse, Line, Patch, Rect }
+import ./pictures { blank, ink, picture }
+import ./plain { points_in }
 
-pub type Job = fill | line(Line) | ellipse(Ellipse)
+pub type Job = fill | line(Line) | ellipse(Ellipse) | solid_ellipse(Ellipse)
 
 pub fn Job.paint(self, patch: Patch, edit pixels: [Color]) {
   match self {
     :fill => patch.fill(edit pixels, ink)
     :line(line) => patch.draw_line(edit pixels, line, ink)
     :ellipse(ellipse) => patch.draw_ellipse(edit pixels, ellipse, ink)
+    :solid_ellipse(ellipse) => patch.draw_solid_ellipse(edit pixels, ellipse, ink)
   }
+}
+
+// Returns what the job makes of a blank buffer.
+pub fn Job.drawn(self, patch: Patch) -> List<Color> {
+  var pixels = blank(patch)
+  @paint(patch, edit pixels)
+  pixels
+}
+
+// Returns a frame's picture, which has to be the same when it's drawn one pixel's patch at a time.
+pub fn Job.picture_in(self, frame: Rect) -> Text {
+  screen = Patch(frame)
+  var pixels = blank(screen)
+  for (x, y) in points_in(frame) { @paint(screen.clip(Rect(x, y, x + 1, y + 1)), edit pixels) }
+  expect pixels == @drawn(screen)
+  picture(pixels, screen.stride)
 }

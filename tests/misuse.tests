@@ -50,6 +50,9 @@ test "a buffer that's too short panics before anything is drawn, whether the sha
     Job.ellipse(Ellipse(50, 50, 3, 2)),      // Far away
     Job.ellipse(Ellipse(9, 4, 99, 99)),      // All around the patch
     Job.ellipse(Ellipse(-80, -80, 99, 99)),  // A miss whose bounds overlap the patch
+    Job.solid_ellipse(Ellipse(4, 2, 3, 2)),
+    Job.solid_ellipse(Ellipse(50, 50, 3, 2)),
+    Job.solid_ellipse(Ellipse(9, 4, 99, 99)),
   )
 
   expect drawing(job, patch, needed) == :returned

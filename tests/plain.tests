@@ -1,6 +1,6 @@
 // The slow way: these versions know nothing of patches, and share no code with the package.
-import patchdraw { Color, Ellipse, Line, Patch, Rect }
-import ./pictures { blank, ink }
+import patchdraw { Color, Coordinate, Ellipse, Line, Patch, Rect }
+import ./pictures { blank, frame_around, ink }
 
 // Returns every pixel of a line, by the textbook's Bresenham loop from one end to the other.
 pub fn whole_line(line: Line) -> List<(Int, Int)> {
@@ -83,6 +83,48 @@ pub fn nearest_height(a: Int, b: Int, x: Int) -> Int {
   }
 
   low
+}
+
+// Returns small frames on an outline, at its tips and between them, but none that's out of range.
+pub fn frames_on(ellipse: Ellipse) -> List<Rect> {
+  (a, b) = (ellipse.x_radius, ellipse.y_radius)
+  var frames = List<Rect>()
+  for share in [-1000, -866, -500, 0, 707, 999, 1000] {
+    across = a * share / 1000
+    for side in [-1, 1] {
+      (x, y) = (ellipse.x + across, ellipse.y + side * nearest_height(a, b, across))
+      if Coordinate.of(x) is none or Coordinate.of(y) is none { continue }
+      frames.push_unique(frame_around(x, y))
+    }
+  }
+
+  frames
+}
+
+// Returns every pixel from the leftmost to the rightmost of the given ones, in each row.
+pub fn filled_in(outline: [(Int, Int)]) -> List<(Int, Int)> {
+  var rows = Map<Int, (Int, Int)>(), points = List<(Int, Int)>()
+  for (x, y) in outline {
+    (left, right) = rows.get(y) else (x, x)
+    rows[y] = (min(left, x), max(right, x))
+  }
+
+  for y, (left, right) in rows { points.append(points_in(Rect(left, y, right + 1, y + 1))) }
+  points
+}
+
+// Says whether one pixel is in a solid ellipse, for one that's too large to list. It is if it's no
+// farther out than the outline's pixel for its column, or the one for its row.
+pub fn is_in_ellipse(ellipse: Ellipse, x: Int, y: Int) -> Bool {
+  (a, b) = (ellipse.x_radius, ellipse.y_radius)
+  (across, down) = ((x - ellipse.x).abs(), (y - ellipse.y).abs())
+  across <= a
+    and down <= b
+    and (down <= nearest_height(a, b, across) or across <= nearest_height(b, a, down))
+}
+
+pub fn solid_ellipse_in(frame: Rect, ellipse: Ellipse) -> List<(Int, Int)> {
+  points_in(frame).filter(((x, y)) => is_in_ellipse(ellipse, x, y))
 }
 
 // Returns what a blank buffer should hold once those of the points that are in `clip` are inked.

@@ -1,0 +1,67 @@
+import patchdraw { Coordinate, Ellipse, Patch, Rect, max_coordinate, max_radius }
+import random
+import ./jobs { Job }
+import ./pictures { Extent, Small, SmallRect }
+import ./plain {
+  filled_in, frames_on, inked, nearest_height, rects_in, solid_ellipse_in, whole_ellipse,
+}
+
+fn check(patch: Patch, ellipse: Ellipse) {
+  expect Job.solid_ellipse(ellipse).drawn(patch)
+    == inked(patch, patch.area, solid_ellipse_in(patch.frame, ellipse))
+}
+
+test "a solid ellipse has each row of its outline, from end to end" {
+  ellipse = Ellipse(0, 0, 5, 2)
+  expect ellipse.bounds() == Rect(-5, -2, 6, 3)
+  expect Job.solid_ellipse(ellipse).picture_in(Rect(-5, -2, 6, 3)) == """
+    ..#######..
+    .#########.
+    ###########
+    .#########.
+    ..#######..
+    """
+}
+
+test "every small solid ellipse matches the slow way in every patch" {
+  screen = Patch(Rect(-2, -2, 5, 5), stride: 9)
+  ellipse = Ellipse(0, 0, each(0..=5), each(0..=5))
+  points = solid_ellipse_in(screen.frame, ellipse)
+  for clip in rects_in(screen.frame) {
+    expect Job.solid_ellipse(ellipse).drawn(screen.clip(clip)) == inked(screen, clip, points)
+  }
+}
+
+test "any patch of a solid ellipse matches the whole outline, filled in" (
+  centre: (Small, Small),
+  radii: (Extent, Extent),
+  clip: SmallRect,
+) {
+  screen = Patch(Rect(-30, -25, 30, 35), stride: 64)
+  ellipse = Ellipse(centre.0, centre.1, radii.0, radii.1)
+  expect Job.solid_ellipse(ellipse).drawn(screen.clip(clip.rect()))
+    == inked(screen, clip.rect(), filled_in(whole_ellipse(ellipse)))
+}
+
+test "a tile of a huge solid ellipse is exact" (seed: u64, x: Coordinate, y: Coordinate) {
+  var rng = random.new(seed)
+  radii = List.filled_by(2, _ => rng.below((max_radius >> rng.below(16)) + 1))
+  ellipse = Ellipse(x, y, radii[0], radii[1])
+  for frame in frames_on(ellipse) { check(Patch(frame), ellipse) }
+}
+
+test "a tile of the largest and thinnest solid ellipses is exact, at the range's corners" {
+  radii = [0, 1, 2, 707, max_radius]
+  edges = [-max_coordinate, max_coordinate]
+  ellipse = Ellipse(each(edges), each(edges), each(radii), each(radii))
+  for frame in frames_on(ellipse) { check(Patch(frame), ellipse) }
+}
+
+// In these rows the curve is so near half way between two pixels that F64 picks the wrong one.
+test "a solid ellipse is exact where floats can't tell where a row ends" {
+  (b, a, v) =
+    each((397_780, 330_411, 126_910), (344_811, 250_209, 240_587), (447_226, 341_814, 109_353))
+
+  u = nearest_height(b, a, v)
+  check(Patch(Rect(u - 3, v - 3, u + 4, v + 4)), Ellipse(0, 0, a, b))
+}
