@@ -10,7 +10,7 @@ must not panic
 part parts/rect, parts/patch, parts/fill, parts/view
 part parts/line, parts/slope
 part parts/ellipse, parts/arc, parts/entry, parts/quarter
-part parts/span, parts/solid
+part parts/span, parts/solid, parts/ring
 part lemmas/layout, lemmas/slope, lemmas/arc, lemmas/quarter
 
 // A line's error term multiplies its width by its height. At this limit that's 4 * 10^18, which
@@ -31,7 +31,7 @@ pub type Radius = Int where 0 <= it <= max_radius
 pub type Color = u32
 
 // Each case has the number that was refused.
-pub type OutOfRange = coordinate(Int) | radius(Int) | stride(Int)
+pub type OutOfRange = coordinate(Int) | radius(Int) | stride(Int) | hole_radius(Int)
 
 OutOfRange is Shown {
   fn text(self) -> Text {
@@ -39,6 +39,7 @@ OutOfRange is Shown {
       :coordinate(n) => "the coordinate {n} is more than {max_coordinate} from 0"
       :radius(n) => "the radius {n} isn't between 0 and {max_radius}"
       :stride(n) => "the stride {n} isn't between the frame's width and {max_stride}"
+      :hole_radius(n) => "the hole's radius {n} isn't between 0 and the outer radius"
     }
   }
 }

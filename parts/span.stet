@@ -16,3 +16,18 @@ inline fn Patch.fill_span(self, edit pixels: [Color], y: Int, span: Span, color:
   if run.size >= block { return fill_run(edit run, none, color) }
   for edit pixel in run { pixel = color }
 }
+
+// Paints a span as `fill_span` does, but leaves out the columns of a gap.
+inline fn Patch.fill_around(
+  self,
+  edit pixels: [Color],
+  y: Int,
+  span: Span,
+  gap: Span,
+  color: Color,
+) {
+  proved require pixels.size >= @end_index(), @area.top <= y < @area.bottom
+
+  @fill_span(edit pixels, y, Span { ..span, end: min(span.end, gap.start) }, color)
+  @fill_span(edit pixels, y, Span { ..span, start: max(span.start, gap.end) }, color)
+}

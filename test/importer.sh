@@ -19,7 +19,7 @@ pub module
 
 must not panic
 
-import cab/patchdraw { Color, Ellipse, Line, OutOfRange, Patch, Rect }
+import cab/patchdraw { Color, Ellipse, Line, OutOfRange, Patch, Rect, Ring }
 
 pub fn paint(edit pixels: [Color], frame: [Int; 4], stride: Int?, shape: [Int; 4]) fails OutOfRange {
   claim never allocates
@@ -49,6 +49,15 @@ pub fn move_needle(screen: Patch, edit pixels: [Color], dial: Ellipse, needle: L
   patch.draw_solid_ellipse(edit pixels, dial, 2)
   patch.draw_ellipse(edit pixels, dial, 1)
   patch.draw_line(edit pixels, moved, 1)
+}
+
+pub fn paint_rim(screen: Patch, edit pixels: [Color], dial: Ellipse, hole: (Int, Int)) fails OutOfRange {
+  require pixels.size >= screen.buffer_size()
+  claim never allocates
+  claim terminates
+
+  rim = Ring.new(dial, hole.0, hole.1)
+  screen.clip(rim.bounds()).draw_ring(edit pixels, rim, 1)
 }
 END
 

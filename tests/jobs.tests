@@ -1,9 +1,9 @@
 // The package's ways to paint, as one value, for tests that treat them all alike.
-import patchdraw { Color, Ellipse, Line, Patch, Rect }
+import patchdraw { Color, Ellipse, Line, Patch, Rect, Ring }
 import ./pictures { blank, ink, picture }
 import ./plain { points_in }
 
-pub type Job = fill | line(Line) | ellipse(Ellipse) | solid_ellipse(Ellipse)
+pub type Job = fill | line(Line) | ellipse(Ellipse) | solid_ellipse(Ellipse) | ring(Ring)
 
 pub fn Job.paint(self, patch: Patch, edit pixels: [Color]) {
   match self {
@@ -11,6 +11,7 @@ pub fn Job.paint(self, patch: Patch, edit pixels: [Color]) {
     :line(line) => patch.draw_line(edit pixels, line, ink)
     :ellipse(ellipse) => patch.draw_ellipse(edit pixels, ellipse, ink)
     :solid_ellipse(ellipse) => patch.draw_solid_ellipse(edit pixels, ellipse, ink)
+    :ring(ring) => patch.draw_ring(edit pixels, ring, ink)
   }
 }
 
@@ -28,4 +29,20 @@ pub fn Job.picture_in(self, frame: Rect) -> Text {
   for (x, y) in points_in(frame) { @paint(screen.clip(Rect(x, y, x + 1, y + 1)), edit pixels) }
   expect pixels == @drawn(screen)
   picture(pixels, screen.stride)
+}
+
+// Returns a picture with `a` for the first piece, `b` for the second and so on. No two may share a
+// pixel, so the order that they're drawn in can't matter.
+pub fn picture_of_pieces(pieces: [Job], frame: Rect) -> Text {
+  screen = Patch(frame)
+  var letters = picture(blank(screen), screen.stride).into_bytes()
+  for position, piece in pieces {
+    for at, mark in piece.picture_in(frame).bytes {
+      if mark != '#' { continue }
+      expect letters[at] == '.'
+      letters[at] = 'a' + u8(position)
+    }
+  }
+
+  letters.utf8_lossy()
 }

@@ -1,5 +1,5 @@
 // The slow way: these versions know nothing of patches, and share no code with the package.
-import patchdraw { Color, Coordinate, Ellipse, Line, Patch, Rect }
+import patchdraw { Color, Coordinate, Ellipse, Line, Patch, Rect, Ring }
 import ./pictures { blank, frame_around, ink }
 
 // Returns every pixel of a line, by the textbook's Bresenham loop from one end to the other.
@@ -125,6 +125,10 @@ pub fn is_in_ellipse(ellipse: Ellipse, x: Int, y: Int) -> Bool {
 
 pub fn solid_ellipse_in(frame: Rect, ellipse: Ellipse) -> List<(Int, Int)> {
   points_in(frame).filter(((x, y)) => is_in_ellipse(ellipse, x, y))
+}
+
+pub fn ring_in(frame: Rect, ring: Ring) -> List<(Int, Int)> {
+  solid_ellipse_in(frame, ring.outer).filter(((x, y)) => not is_in_ellipse(ring.hole, x, y))
 }
 
 // Returns what a blank buffer should hold once those of the points that are in `clip` are inked.

@@ -1,0 +1,103 @@
+import patchdraw { Coordinate, Ellipse, OutOfRange, Patch, Rect, Ring, max_radius }
+import random
+import ./jobs { Job, picture_of_pieces }
+import ./pictures { Extent, Small, SmallRect, ink, paper }
+import ./plain { frames_on, inked, rects_in, ring_in }
+
+fn round_ring(radius: Int, hole: Int) -> Job {
+  :ring(Ring(Ellipse(0, 0, radius, radius), hole, hole))
+}
+
+test "rings and the solid ellipse inside them fit together" {
+  pieces = [
+    round_ring(4, 3),
+    round_ring(3, 1),
+    Job.solid_ellipse(Ellipse(0, 0, 1, 1)),
+    round_ring(4, 4),
+  ]
+  expect picture_of_pieces(pieces, Rect(-4, -4, 5, 5)) == """
+    ...aaa...
+    .aabbbaa.
+    .abbbbba.
+    abbbcbbba
+    abbcccbba
+    abbbcbbba
+    .abbbbba.
+    .aabbbaa.
+    ...aaa...
+    """
+}
+
+test "a thin ring of the largest size is exact" {
+  frame = Rect(299_997, -400_002, 300_005, -399_996)
+  expect round_ring(500_000, 499_997).picture_in(frame) == """
+    #.......
+    ###.....
+    ####....
+    #####...
+    ..#####.
+    ...#####
+    """
+}
+
+test "the smallest hole removes one pixel" {
+  expect round_ring(1, 0).picture_in(Rect(-1, -1, 2, 2)) == ".#.\n#.#\n.#."
+}
+
+test "a rim has none of the pinholes that its circles leave" {
+  screen = Patch(Rect(-167, -167, 168, 168))
+  rim = round_ring(167, 159).drawn(screen)
+  var circles = Job.ellipse(Ellipse(0, 0, 160, 160)).drawn(screen)
+  for radius in 161..=167 {
+    screen.draw_ellipse(edit circles, Ellipse(0, 0, radius, radius), ink)
+  }
+
+  expect rim.count(pixel => pixel == ink) == 8208
+  expect circles.count(pixel => pixel == ink) == 8208 - 808
+  for at, pixel in circles { expect pixel == paper or rim[at] == ink }
+}
+
+test "every small ring matches the slow way in every patch" {
+  screen = Patch(Rect(-1, -1, 4, 4), stride: 6)
+  (a, b) = (each(0..=3), each(0..=3))
+  ring = Ring(Ellipse(0, 0, a, b), each(0..=a), each(0..=b))
+  points = ring_in(screen.frame, ring)
+  for clip in rects_in(screen.frame) {
+    expect Job.ring(ring).drawn(screen.clip(clip)) == inked(screen, clip, points)
+  }
+}
+
+test "any patch of a ring matches the slow way" (
+  centre: (Small, Small),
+  a: (Extent, Extent),
+  b: (Extent, Extent),
+  clip: SmallRect,
+) {
+  screen = Patch(Rect(-30, -25, 30, 35), stride: 64)
+  outer = Ellipse(centre.0, centre.1, max(a.0, a.1), max(b.0, b.1))
+  ring = Ring(outer, min(a.0, a.1), min(b.0, b.1))
+  expect ring.bounds() == outer.bounds()
+  expect Job.ring(ring).drawn(screen.clip(clip.rect()))
+    == inked(screen, clip.rect(), ring_in(clip.rect(), ring))
+}
+
+test "a tile on either edge of a huge ring is exact" (seed: u64, x: Coordinate, y: Coordinate) {
+  var rng = random.new(seed)
+  radii = List.filled_by(2, _ => rng.below((max_radius >> rng.below(16)) + 1))
+  hole = radii.map(radius => radius - rng.below((radius >> rng.below(20)) + 1))
+  ring = Ring(Ellipse(x, y, radii[0], radii[1]), hole[0], hole[1])
+  for frame in frames_on(if rng.below(2) == 0 { ring.outer } else { ring.hole }) {
+    expect Job.ring(ring).drawn(Patch(frame)) == inked(Patch(frame), frame, ring_in(frame, ring))
+  }
+}
+
+test "a hole's radius is refused unless it's from 0 to the matching outer radius" {
+  outer = Ellipse(0, 0, 5, 3)
+  expect Ring(outer, 2, 4) fails :hole_radius(4)
+  expect Ring(outer, -1, 2) fails :hole_radius(-1)
+
+  bad = each(-1, 6, max_radius + 1, Int.min_value(), Int.max_value())
+  expect Ring(outer, bad, 3) fails :hole_radius(n) and n == bad
+  expect Ring(outer, 5, bad) fails :hole_radius(n) and n == bad
+  expect "{OutOfRange.hole_radius(4)}" == "the hole's radius 4 isn't between 0 and the outer radius"
+}
