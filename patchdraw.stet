@@ -10,7 +10,7 @@ must not panic
 part parts/rect, parts/patch, parts/fill, parts/view
 part parts/line, parts/slope
 part parts/ellipse, parts/arc, parts/entry, parts/quarter
-part parts/span, parts/solid, parts/ring
+part parts/span, parts/solid, parts/ring, parts/direction, parts/sector
 part lemmas/layout, lemmas/slope, lemmas/arc, lemmas/quarter
 
 // A line's error term multiplies its width by its height. At this limit that's 4 * 10^18, which
@@ -30,8 +30,8 @@ pub type Radius = Int where 0 <= it <= max_radius
 // A pixel. It's only ever stored, so its channels can be in any order.
 pub type Color = u32
 
-// Each case has the number that was refused.
-pub type OutOfRange = coordinate(Int) | radius(Int) | stride(Int) | hole_radius(Int)
+// Each case has the number that was refused, except `no_direction`, which is for (0, 0).
+pub type OutOfRange = coordinate(Int) | radius(Int) | stride(Int) | hole_radius(Int) | no_direction
 
 OutOfRange is Shown {
   fn text(self) -> Text {
@@ -40,6 +40,7 @@ OutOfRange is Shown {
       :radius(n) => "the radius {n} isn't between 0 and {max_radius}"
       :stride(n) => "the stride {n} isn't between the frame's width and {max_stride}"
       :hole_radius(n) => "the hole's radius {n} isn't between 0 and the outer radius"
+      :no_direction => "the direction (0, 0) doesn't point anywhere"
     }
   }
 }

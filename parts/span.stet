@@ -5,6 +5,9 @@ part of patchdraw
 // The columns with start <= x < end. If those meet or cross, there are none.
 type Span { start: Int, end: Int }
 
+inline fn Span.before(self, x: Int) -> Span { Span { ..self, end: min(@end, x) } }
+inline fn Span.from(self, x: Int) -> Span { Span { ..self, start: max(@start, x) } }
+
 // Paints the part of a span that's in the patch, in one of the patch's rows.
 inline fn Patch.fill_span(self, edit pixels: [Color], y: Int, span: Span, color: Color) {
   proved require pixels.size >= @end_index(), @area.top <= y < @area.bottom
@@ -28,6 +31,6 @@ inline fn Patch.fill_around(
 ) {
   proved require pixels.size >= @end_index(), @area.top <= y < @area.bottom
 
-  @fill_span(edit pixels, y, Span { ..span, end: min(span.end, gap.start) }, color)
-  @fill_span(edit pixels, y, Span { ..span, start: max(span.start, gap.end) }, color)
+  @fill_span(edit pixels, y, span.before(gap.start), color)
+  @fill_span(edit pixels, y, span.from(gap.end), color)
 }

@@ -19,7 +19,7 @@ pub module
 
 must not panic
 
-import cab/patchdraw { Color, Ellipse, Line, OutOfRange, Patch, Rect, Ring }
+import cab/patchdraw { Color, Ellipse, Line, OutOfRange, Patch, Rect, Ring, Sector }
 
 pub fn paint(edit pixels: [Color], frame: [Int; 4], stride: Int?, shape: [Int; 4]) fails OutOfRange {
   claim never allocates
@@ -58,6 +58,16 @@ pub fn paint_rim(screen: Patch, edit pixels: [Color], dial: Ellipse, hole: (Int,
 
   rim = Ring.new(dial, hole.0, hole.1)
   screen.clip(rim.bounds()).draw_ring(edit pixels, rim, 1)
+}
+
+pub fn paint_zones(screen: Patch, edit pixels: [Color], rim: Ring, from: (Int, Int), to: (Int, Int)) fails OutOfRange {
+  require pixels.size >= screen.buffer_size()
+  claim never allocates
+  claim terminates
+
+  zone = Sector.of_ring(rim, from, to)
+  screen.clip(zone.bounds()).draw_sector(edit pixels, zone, 1)
+  screen.draw_sector(edit pixels, Sector.of_ellipse(rim.hole, from, to), 2)
 }
 END
 

@@ -1,9 +1,15 @@
 // The package's ways to paint, as one value, for tests that treat them all alike.
-import patchdraw { Color, Ellipse, Line, Patch, Rect, Ring }
+import patchdraw { Color, Ellipse, Line, Patch, Rect, Ring, Sector }
 import ./pictures { blank, ink, picture }
 import ./plain { points_in }
 
-pub type Job = fill | line(Line) | ellipse(Ellipse) | solid_ellipse(Ellipse) | ring(Ring)
+pub type Job =
+  | fill
+  | line(Line)
+  | ellipse(Ellipse)
+  | solid_ellipse(Ellipse)
+  | ring(Ring)
+  | sector(Sector)
 
 pub fn Job.paint(self, patch: Patch, edit pixels: [Color]) {
   match self {
@@ -12,6 +18,7 @@ pub fn Job.paint(self, patch: Patch, edit pixels: [Color]) {
     :ellipse(ellipse) => patch.draw_ellipse(edit pixels, ellipse, ink)
     :solid_ellipse(ellipse) => patch.draw_solid_ellipse(edit pixels, ellipse, ink)
     :ring(ring) => patch.draw_ring(edit pixels, ring, ink)
+    :sector(sector) => patch.draw_sector(edit pixels, sector, ink)
   }
 }
 

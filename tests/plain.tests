@@ -1,5 +1,5 @@
 // The slow way: these versions know nothing of patches, and share no code with the package.
-import patchdraw { Color, Coordinate, Ellipse, Line, Patch, Rect, Ring }
+import patchdraw { Color, Coordinate, Direction, Ellipse, Line, Patch, Rect, Ring, Sector }
 import ./pictures { blank, frame_around, ink }
 
 // Returns every pixel of a line, by the textbook's Bresenham loop from one end to the other.
@@ -129,6 +129,30 @@ pub fn solid_ellipse_in(frame: Rect, ellipse: Ellipse) -> List<(Int, Int)> {
 
 pub fn ring_in(frame: Rect, ring: Ring) -> List<(Int, Int)> {
   solid_ellipse_in(frame, ring.outer).filter(((x, y)) => not is_in_ellipse(ring.hole, x, y))
+}
+
+pub fn sector_in(frame: Rect, sector: Sector) -> List<(Int, Int)> {
+  end = seen_from(sector.from, sector.to.across, sector.to.down)
+  solid_ellipse_in(frame, sector.outer).filter(((x, y)) => {
+    if sector.hole is some(hole) and is_in_ellipse(hole, x, y) { return false }
+    offset = (x - sector.outer.x, y - sector.outer.y)
+    (across, down) = if offset == (0, 0) { (1, 0) } else { offset }
+    is_smaller_turn(seen_from(sector.from, across, down), end)
+  })
+}
+
+// Turns a vector along with the whole screen, until `start` points to the right. It gets longer
+// too.
+fn seen_from(start: Direction, x: i128, y: i128) -> (i128, i128) {
+  (x * start.across + y * start.down, y * start.across - x * start.down)
+}
+
+// Says whether one vector is less far clockwise from the right than another, by turning both back a
+// quarter at a time until either is in the first quarter.
+fn is_smaller_turn(p: (i128, i128), q: (i128, i128)) -> Bool {
+  (has_p, has_q) = (p.0 > 0 and p.1 >= 0, q.0 > 0 and q.1 >= 0)
+  if has_p and has_q { return p.1 * q.0 < q.1 * p.0 }
+  if has_p or has_q { has_p } else { is_smaller_turn((p.1, -p.0), (q.1, -q.0)) }
 }
 
 // Returns what a blank buffer should hold once those of the points that are in `clip` are inked.
