@@ -5,8 +5,16 @@ part of patchdraw
 // The columns with start <= x < end. If those meet or cross, there are none.
 type Span { start: Int, end: Int }
 
+// Its ends are crossed so far that it adds nothing to a union.
+const no_columns = Span { start: Int.max_value(), end: Int.min_value() }
+
 inline fn Span.before(self, x: Int) -> Span { Span { ..self, end: min(@end, x) } }
 inline fn Span.from(self, x: Int) -> Span { Span { ..self, start: max(@start, x) } }
+
+// Returns the span from the first start to the last end, with anything that's between the two.
+inline fn Span.union(self, other: Span) -> Span {
+  Span { start: min(@start, other.start), end: max(@end, other.end) }
+}
 
 // Paints the part of a span that's in the patch, in one of the patch's rows.
 inline fn Patch.fill_span(self, edit pixels: [Color], y: Int, span: Span, color: Color) {

@@ -19,7 +19,7 @@ pub module
 
 must not panic
 
-import cab/patchdraw { Color, Ellipse, Line, OutOfRange, Patch, Rect, Ring, Sector }
+import cab/patchdraw { Color, Ellipse, Line, OutOfRange, Patch, Rect, Ring, Sector, Triangle }
 
 pub fn paint(edit pixels: [Color], frame: [Int; 4], stride: Int?, shape: [Int; 4]) fails OutOfRange {
   claim never allocates
@@ -68,6 +68,15 @@ pub fn paint_zones(screen: Patch, edit pixels: [Color], rim: Ring, from: (Int, I
   zone = Sector.of_ring(rim, from, to)
   screen.clip(zone.bounds()).draw_sector(edit pixels, zone, 1)
   screen.draw_sector(edit pixels, Sector.of_ellipse(rim.hole, from, to), 2)
+}
+
+pub fn paint_needle(screen: Patch, edit pixels: [Color], n: [Int; 6]) fails OutOfRange {
+  require pixels.size >= screen.buffer_size()
+  claim never allocates
+  claim terminates
+
+  needle = Triangle.new(n[0], n[1], n[2], n[3], n[4], n[5])
+  screen.clip(needle.bounds()).draw_triangle(edit pixels, needle, 1)
 }
 END
 

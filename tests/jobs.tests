@@ -1,5 +1,5 @@
 // The package's ways to paint, as one value, for tests that treat them all alike.
-import patchdraw { Color, Ellipse, Line, Patch, Rect, Ring, Sector }
+import patchdraw { Color, Ellipse, Line, Patch, Rect, Ring, Sector, Triangle }
 import ./pictures { blank, ink, picture }
 import ./plain { points_in }
 
@@ -10,6 +10,7 @@ pub type Job =
   | solid_ellipse(Ellipse)
   | ring(Ring)
   | sector(Sector)
+  | triangle(Triangle)
 
 pub fn Job.paint(self, patch: Patch, edit pixels: [Color]) {
   match self {
@@ -19,6 +20,7 @@ pub fn Job.paint(self, patch: Patch, edit pixels: [Color]) {
     :solid_ellipse(ellipse) => patch.draw_solid_ellipse(edit pixels, ellipse, ink)
     :ring(ring) => patch.draw_ring(edit pixels, ring, ink)
     :sector(sector) => patch.draw_sector(edit pixels, sector, ink)
+    :triangle(triangle) => patch.draw_triangle(edit pixels, triangle, ink)
   }
 }
 

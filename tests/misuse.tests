@@ -1,6 +1,6 @@
 // A caller's mistakes, which have to panic on every call, so that they can't stay hidden until some
 // shape happens to reach the end of the buffer.
-import patchdraw { Ellipse, Line, Patch, Rect, Ring, Sector }
+import patchdraw { Ellipse, Line, Patch, Rect, Ring, Sector, Triangle }
 import runtime
 import sim
 import tasks
@@ -59,6 +59,8 @@ test "a buffer that's too short panics before anything is drawn, whether the sha
     Job.sector(Sector.of_ellipse(Ellipse(4, 2, 3, 2), (1, 0), (0, -1))),
     Job.sector(Sector.of_ellipse(Ellipse(50, 50, 3, 2), (1, 0), (1, 0))),
     Job.sector(Sector.of_ring(Ring(Ellipse(9, 4, 99, 99), 90, 90), (1, 0), (0, -1))),
+    Job.triangle(Triangle(1, 1, 5, 3, 2, 4)),
+    Job.triangle(Triangle(30, 0, 40, 9, 35, 20)),
   )
 
   expect drawing(job, patch, needed) == :returned

@@ -1,5 +1,7 @@
 // The slow way: these versions know nothing of patches, and share no code with the package.
-import patchdraw { Color, Coordinate, Direction, Ellipse, Line, Patch, Rect, Ring, Sector }
+import patchdraw {
+  Color, Coordinate, Direction, Ellipse, Line, Patch, Rect, Ring, Sector, Triangle,
+}
 import ./pictures { blank, frame_around, ink }
 
 // Returns every pixel of a line, by the textbook's Bresenham loop from one end to the other.
@@ -153,6 +155,47 @@ fn is_smaller_turn(p: (i128, i128), q: (i128, i128)) -> Bool {
   (has_p, has_q) = (p.0 > 0 and p.1 >= 0, q.0 > 0 and q.1 >= 0)
   if has_p and has_q { return p.1 * q.0 < q.1 * p.0 }
   if has_p or has_q { has_p } else { is_smaller_turn((p.1, -p.0), (q.1, -q.0)) }
+}
+
+pub fn sides_of(triangle: Triangle) -> [Line; 3] {
+  Triangle { x0, y0, x1, y1, x2, y2 } = triangle
+  [Line(x0, y0, x1, y1), Line(x1, y1, x2, y2), Line(x2, y2, x0, y0)]
+}
+
+pub fn whole_triangle(triangle: Triangle) -> List<(Int, Int)> {
+  filled_in(sides_of(triangle).flat_map(side => whole_line(side)))
+}
+
+// Returns a triangle's pixels in a frame, for one that's too large to list.
+pub fn triangle_in(frame: Rect, triangle: Triangle) -> List<(Int, Int)> {
+  var points = List<(Int, Int)>()
+  for y in frame.top..frame.bottom {
+    ends = sides_of(triangle).flat_map(side => ends_in_row(side, y))
+    for x in frame.left..frame.right {
+      if ends.any(end => end <= x) and ends.any(end => end >= x) { points.push((x, y)) }
+    }
+  }
+
+  points
+}
+
+// Returns the columns of a line's first and last pixels in a row, if it has any.
+fn ends_in_row(line: Line, y: Int) -> List<Int> {
+  if not (min(line.y0, line.y1) <= y <= max(line.y0, line.y1)) { return [] }
+  if line.y0 == line.y1 { return [line.x0, line.x1] }
+
+  // It has the pixel where it crosses the row's middle. Bisection goes from there toward each end.
+  crossing = line.x0 + rounded(i128(y - line.y0) * (line.x1 - line.x0), line.y1 - line.y0)
+  expect is_on_line(line, crossing, y)
+  [min(line.x0, line.x1) - 1, max(line.x0, line.x1) + 1].map(beyond => {
+    var on = crossing, off = beyond
+    while (on - off).abs() > 1 {
+      middle = (on + off) / 2
+      if is_on_line(line, middle, y) { on = middle } else { off = middle }
+    }
+
+    on
+  })
 }
 
 // Returns what a blank buffer should hold once those of the points that are in `clip` are inked.

@@ -1,0 +1,104 @@
+import patchdraw { Line, Patch, Rect, Triangle, max_coordinate }
+import random
+import ./jobs { Job }
+import ./pictures { Small, SmallRect, frame_around }
+import ./plain { inked, points_in, rects_in, sides_of, triangle_in, whole_triangle }
+
+test "a triangle has each row of its three lines from end to end, in any order" {
+  corners = [(0, 2), (1, 4), (10, 0)]
+  (i, j, k) = each((0, 1, 2), (0, 2, 1), (1, 0, 2), (1, 2, 0), (2, 0, 1), (2, 1, 0))
+  (p, q, r) = (corners[i], corners[j], corners[k])
+  triangle = Triangle(p.0, p.1, q.0, q.1, r.0, r.1)
+  expect triangle.bounds() == Rect(0, 0, 11, 5)
+  expect Job.triangle(triangle).picture_in(Rect(0, 0, 11, 5)) == """
+    ........###
+    ...######..
+    #######....
+    .####......
+    .##........
+    """
+}
+
+test "the long side of the largest triangle is exact" {
+  far = 1_000_000_000
+  triangle = Triangle(-far, -far, far, far - 1, -far, far)
+  expect Job.triangle(triangle).picture_in(Rect(-2, -2, 3, 3)) == """
+    #....
+    ##...
+    ####.
+    #####
+    #####
+    """
+}
+
+test "a triangle whose corners coincide is a line or a single pixel" {
+  screen = Patch(Rect(-5, -5, 6, 6))
+  (x, y) = (each(-4..=4), each(-4..=4))
+  expect Job.triangle(Triangle(0, 0, x, y, x, y)).drawn(screen)
+    == Job.line(Line(0, 0, x, y)).drawn(screen)
+}
+
+test "every small triangle matches the slow way" {
+  screen = Patch(Rect(-4, -4, 5, 5))
+  (x1, y1) = (each(-3..=3), each(-3..=3))
+  for (x2, y2) in points_in(screen.frame) {
+    triangle = Triangle(0, 0, x1, y1, x2, y2)
+    expect Job.triangle(triangle).drawn(screen)
+      == inked(screen, screen.frame, whole_triangle(triangle))
+  }
+}
+
+test "a thin needle matches the slow way in every patch" {
+  screen = Patch(Rect(-1, -1, 5, 5), stride: 7)
+  needle = each(Triangle(0, 0, 40, 13, 40, 14), Triangle(3, 4, -20, -90, -21, -90))
+  points = whole_triangle(needle)
+  for clip in rects_in(screen.frame) {
+    expect Job.triangle(needle).drawn(screen.clip(clip)) == inked(screen, clip, points)
+  }
+}
+
+test "any patch matches the whole triangle" (
+  p: (Small, Small),
+  q: (Small, Small),
+  r: (i8, i8),
+  clip: SmallRect,
+) {
+  screen = Patch(Rect(-30, -25, 30, 35), stride: 64)
+  triangle = Triangle(p.0, p.1, q.0, q.1, r.0, r.1)
+  expect Job.triangle(triangle).drawn(screen.clip(clip.rect()))
+    == inked(screen, clip.rect(), whole_triangle(triangle))
+}
+
+// Checks a tile at each corner, and at some places along each side.
+fn check_tiles_around(triangle: Triangle) {
+  for side in sides_of(triangle) {
+    for share in [0, 333_333, 500_000] {
+      x = side.x0 + (side.x1 - side.x0) * share / 1_000_000
+      y = side.y0 + (side.y1 - side.y0) * share / 1_000_000
+      tile = Patch(frame_around(x, y))
+      points = triangle_in(tile.frame, triangle)
+      expect not points.is_empty()
+      expect Job.triangle(triangle).drawn(tile) == inked(tile, tile.frame, points)
+    }
+  }
+}
+
+test "a tile of a huge triangle is exact" (seed: u64) {
+  var rng = random.new(seed)
+  reach = List.filled_by(2, _ => max_coordinate >> (rng.below(2) * rng.below(30)))
+  n = List.filled_by(6, i => rng.below(2 * reach[i % 2] + 1) - reach[i % 2])
+  check_tiles_around(Triangle(n[0], n[1], n[2], n[3], n[4], n[5]))
+}
+
+test "a tile of a triangle between the range's edges is exact" {
+  far = each(-max_coordinate, max_coordinate)
+  edges = [-max_coordinate, 1 - max_coordinate, max_coordinate]
+  check_tiles_around(Triangle(far, -far, each(edges), each(edges), each(edges), each(edges)))
+}
+
+test "a corner that's out of range is refused" {
+  bad = each(1_000_000_001, -1_000_000_001, Int.max_value(), Int.min_value())
+  var n = [0; 6]
+  n[each(0..6)] = bad
+  expect Triangle(n[0], n[1], n[2], n[3], n[4], n[5]) fails :coordinate(named) and named == bad
+}
