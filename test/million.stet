@@ -1,7 +1,9 @@
 // Times a million small redraws for shapes of each size, and fails if any million takes more than
 // a few seconds. Walking the largest shapes from their ends would take hours. tests/work.tests has
 // tighter limits, but only counts the work of code that isn't optimized.
-import patchdraw { Color, Ellipse, Line, Patch, Rect, max_coordinate, max_radius }
+import patchdraw {
+  Color, Ellipse, Line, Patch, Rect, Ring, Sector, Triangle, max_coordinate, max_radius,
+}
 import random
 
 const redraws = 1_000_000
@@ -15,7 +17,14 @@ const time_limit_for_misses = 1s
 // There are too many different jobs for the processor to learn their branches.
 const job_count = 20_000
 
-type Shape = line(Line) | ellipse(Ellipse)
+type Shape =
+  | line(Line)
+  | ellipse(Ellipse)
+  | solid_ellipse(Ellipse)
+  | ring(Ring)
+  | sector(Sector)
+  | triangle(Triangle)
+
 type Job { tile: Patch, shape: Shape }
 data TooSlow { name: Text }
 
@@ -53,10 +62,51 @@ fn thin_ellipse_job(reach: Int, short: Int, edit rng: random.Rng) -> Job {
 
 // Returns an ellipse with these radii, and a tile somewhere on it.
 fn ellipse_job(a: Int, b: Int, edit rng: random.Rng) -> Job {
+  (x, y) = point_on(a, b, edit rng)
+  Job { tile: tile_around(x, y), shape: :ellipse(Ellipse(0, 0, a, b)) }
+}
+
+fn point_on(a: Int, b: Int, edit rng: random.Rng) -> (Int, Int) {
   angle = (360.0 * rng.float()).to_radians()
   x = (F64(a) * angle.cos()).to_int() else panic("a radius is finite")
   y = (F64(b) * angle.sin()).to_int() else panic("a radius is finite")
-  Job { tile: tile_around(x, y), shape: :ellipse(Ellipse(0, 0, a, b)) }
+  (x, y)
+}
+
+type Piece = face | ring | sector
+
+// Returns a piece of a dial, and a tile on its edge. A sector's tile is at one of its corners.
+fn dial_job(piece: Piece, reach: Int, edit rng: random.Rng) -> Job {
+  (a, b) = (reach - rng.below(50), reach - rng.below(50))
+  (x, y) = point_on(a, b, edit rng)
+  ring = Ring(Ellipse(0, 0, a, b), a - 8, b - 8)
+  shape: Shape = match piece {
+    :face => :solid_ellipse(ring.outer)
+    :ring => :ring(ring)
+    :sector => {
+      scale = max_coordinate / reach
+      to = point_on(max_coordinate, max_coordinate, edit rng)
+      :sector(Sector.of_ring(ring, (scale * x, scale * y), to))
+    }
+  }
+
+  Job { tile: tile_around(x, y), shape }
+}
+
+// Returns a triangle whose corners are up to `reach` from (0, 0), and a tile along one side.
+fn triangle_job(reach: Int, edit rng: random.Rng) -> Job {
+  job = line_job(reach, edit rng)
+  :line(side) = job.shape else panic("it's a line")
+  (x, y) = (rng.below(2 * reach + 1) - reach, rng.below(2 * reach + 1) - reach)
+  Job { ..job, shape: :triangle(Triangle(side.x0, side.y0, side.x1, side.y1, x, y)) }
+}
+
+// Returns a huge ring or a sector of one, whose hole only just holds the screen.
+fn around_screen(edit rng: random.Rng) -> Shape {
+  middle = screen_size / 2
+  hole = 2897 + rng.below(50)  // middle * sqrt(2) is 2896.3.
+  ring = Ring(Ellipse(middle, middle, max_radius, max_radius), hole, hole)
+  if rng.below(2) == 0 { :ring(ring) } else { :sector(Sector.of_ring(ring, (-1, 1), (1, 1))) }
 }
 
 // Returns a huge shape that passes close to the screen, or around it, and has no pixel on it. Its
@@ -80,6 +130,10 @@ fn draw(shape: Shape, patch: Patch, edit pixels: [Color]) {
   match shape {
     :line(line) => patch.draw_line(edit pixels, line, 1)
     :ellipse(ellipse) => patch.draw_ellipse(edit pixels, ellipse, 1)
+    :solid_ellipse(ellipse) => patch.draw_solid_ellipse(edit pixels, ellipse, 1)
+    :ring(ring) => patch.draw_ring(edit pixels, ring, 1)
+    :sector(sector) => patch.draw_sector(edit pixels, sector, 1)
+    :triangle(triangle) => patch.draw_triangle(edit pixels, triangle, 1)
   }
 }
 
@@ -145,5 +199,20 @@ fn main() {
   time_misses(
     "shapes that miss a large screen",
     List.filled_by(job_count, _ => near_miss(edit rng)),
+  )
+
+  for reach in [100, max_radius] {
+    for piece in Piece.all {
+      time_tiles("{piece.name}s within {reach}", () => dial_job(piece, reach, edit rng))
+    }
+  }
+
+  for reach in [100, max_coordinate] {
+    time_tiles("triangles within {reach}", () => triangle_job(reach, edit rng))
+  }
+
+  time_misses(
+    "holes around a large screen",
+    List.filled_by(job_count, _ => around_screen(edit rng)),
   )
 }
