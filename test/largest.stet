@@ -1,5 +1,8 @@
-// Steps along the longest line and the largest ellipses the slow way, and compares patches of them.
-import patchdraw { Color, Ellipse, Line, Patch, Rect, max_coordinate, max_radius }
+// Steps along the longest line and the largest ellipses the slow way, and compares patches of them,
+// and of the solid shapes that they're the edges of.
+import patchdraw {
+  Color, Ellipse, Line, Patch, Rect, Ring, Sector, Triangle, max_coordinate, max_radius,
+}
 
 // Panics unless a one-row buffer that starts at `left` is painted from `first` to `last`.
 fn check_row(pixels: [Color], left: Int, first: Int, last: Int) {
@@ -13,14 +16,19 @@ fn check_row(pixels: [Color], left: Int, first: Int, last: Int) {
 fn check_longest_line() {
   (width, height) = (2 * max_coordinate, 1_234_567_891)
   line = Line(-max_coordinate, -max_coordinate, max_coordinate, height - max_coordinate)
+  above = Triangle(line.x0, line.y0, line.x1, line.y1, line.x1, line.y0)
   var y = -max_coordinate, first = -max_coordinate, error = 2 * height - width, countdown = 1000
   for x in -max_coordinate..max_coordinate {
     if error >= 0 {
       countdown -= 1
       if countdown == 0 {
         var pixels = [Color(0); 8]
-        Patch(Rect(first - 3, y, first + 5, y + 1)).draw_line(edit pixels, line, 1)
+        row = Patch(Rect(first - 3, y, first + 5, y + 1))
+        row.draw_line(edit pixels, line, 1)
         check_row(pixels, first - 3, first, x)
+        pixels.fill(0)
+        row.draw_triangle(edit pixels, above, 1)
+        check_row(pixels, first - 3, first, max_coordinate)
         countdown = 1000
       }
 
@@ -52,11 +60,23 @@ fn check_ellipse(a: Int, b: Int) {
   }
 
   ellipse = Ellipse(0, 0, a, b)
+  ring = Ring(Ellipse(0, 0, max_radius, max_radius), a, b)
+  lower_half = Sector.of_ellipse(ellipse, (max_coordinate, 0), (-max_coordinate, 1))
   for y in 0..=b {
     row = Patch(Rect(max(firsts[y] - 3, 0), y, lasts[y] + 4, y + 1))
     var pixels = List.filled(row.buffer_size(), Color(0))
     row.draw_ellipse(edit pixels, ellipse, 1)
     check_row(pixels, row.frame.left, firsts[y], lasts[y])
+
+    // The ring would rub out any pixel that it shared with its hole.
+    pixels.fill(0)
+    row.draw_solid_ellipse(edit pixels, ellipse, 1)
+    row.draw_ring(edit pixels, ring, 0)
+    check_row(pixels, row.frame.left, 0, lasts[y])
+
+    pixels.fill(0)
+    row.draw_sector(edit pixels, lower_half, 1)
+    check_row(pixels, row.frame.left, 0, lasts[y])
   }
 }
 

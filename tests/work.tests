@@ -1,15 +1,17 @@
 // A draw's work has to follow the pixels that it paints, and not the size of the shape or the
-// patch. A test counts CPU time in units of work, at one for each nanosecond, so these limits give
-// the same verdict on any machine. test/million.stet times the built code by the clock.
-import patchdraw { Ellipse, Line, Patch, Rect, max_coordinate, max_radius }
+// patch. A solid shape may also spend a little on each row that the patch shares with its bounds. A
+// test counts CPU time in units of work, at one for each nanosecond, so these limits give the same
+// verdict on any machine. test/million.stet times the built code by the clock.
+import patchdraw { Ellipse, Line, Patch, Rect, Ring, Sector, Triangle, max_coordinate, max_radius }
 import random
 import sim
 import tasks
 import ./jobs { Job }
 import ./pictures { blank, frame_around, ink }
-import ./plain { nearest_height }
+import ./plain { frames_on, nearest_height }
 
-// Every draw here takes less than half of these. A step along a shape is about 8 units.
+// Every line and outline here takes less than half of these. A step along a shape is about 8 units.
+// A solid shape takes about 10 for a pixel, and up to 30 for a row.
 const work_to_start = 500
 const work_per_pixel = 50
 
@@ -162,4 +164,70 @@ test "any patch near any line is quick" (seed: u64) {
   x = line.x0 + (line.x1 - line.x0) * percent / 100
   patch = patch_near(x, line.y0 + (line.y1 - line.y0) * percent / 100, edit rng)
   expect is_quick(patch, :line(line), painted(patch, :line(line)))
+}
+
+// A row is allowed as much work as a pixel.
+fn is_quick_solid(patch: Patch, job: Job, bounds: Rect) -> Bool {
+  shared = patch.clip(bounds).area
+  is_quick(patch, job, painted(patch, job) + (shared.bottom - shared.top))
+}
+
+// Returns the solid ellipse, a thin ring, and sectors that go past (1, 0) and that don't.
+fn pieces_of(outer: Ellipse) -> List<Job> {
+  ring = Ring(outer, max(outer.x_radius - 2, 0), max(outer.y_radius - 2, 0))
+  [
+    :solid_ellipse(outer),
+    :ring(ring),
+    :sector(Sector.of_ellipse(outer, (100, 99), (99, 100))),
+    :sector(Sector.of_ring(ring, (-1, 1), (1, 1))),
+  ]
+}
+
+test "a tile of a round, thin or flattened solid ellipse, ring or sector is quick" {
+  radii = [0, 1, 707, max_radius]
+  outer = Ellipse(0, 0, each(radii), each(radii))
+  job = each(pieces_of(outer))
+  for frame in frames_on(outer) { expect is_quick_solid(Patch(frame), job, outer.bounds()) }
+}
+
+test "any patch near any solid ellipse, ring or sector is quick" (seed: u64) {
+  var rng = random.new(seed)
+  (a, b) = (any_size(max_radius, edit rng), any_size(max_radius, edit rng))
+  x = rng.below(2 * a + 1) - a
+  patch = patch_near(x, (2 * rng.below(2) - 1) * nearest_height(a, b, x), edit rng)
+  outer = Ellipse(0, 0, a, b)
+  expect is_quick_solid(patch, pieces_of(outer)[rng.below(4)], outer.bounds())
+}
+
+test "any patch near any triangle is quick" (seed: u64) {
+  var rng = random.new(seed)
+  reach = max_coordinate - 50_000  // This leaves room for the patch.
+  n = List.filled_by(6, _ => (2 * rng.below(2) - 1) * any_size(reach, edit rng))
+  triangle = Triangle(n[0], n[1], n[2], n[3], n[4], n[5])
+  percent = rng.below(101)
+  x = n[0] + (n[2] - n[0]) * percent / 100
+  patch = patch_near(x, n[1] + (n[3] - n[1]) * percent / 100, edit rng)
+  expect is_quick_solid(patch, :triangle(triangle), triangle.bounds())
+}
+
+test "a solid shape doesn't pay for the columns that it misses, or for rows beyond its bounds" {
+  patch = Patch(Rect(0, 0, 600, 600))
+  (x, size) = each((300, 1), (300, 299), (-300, 299))
+  outer = Ellipse(x, 300, size, size)
+  needle = Triangle(x - size, 300 - size, x + size, 300 + size, x + size, 299 + size)
+  job = each(pieces_of(outer) + [Job.triangle(needle)])
+  expect is_quick_solid(patch, job, outer.bounds())
+}
+
+test "a patch that's wholly inside a ring's hole costs only the fixed amount" {
+  (a, b, frame) = each(
+    (1300, 1300, Rect(-50, -1299, 51, 1300)),  // Its corners are on the hole's outline.
+    (1, 3000, Rect(-1, -2598, 2, 2599)),       // Likewise
+    (0, 3000, Rect(0, -3000, 1, 3001)),        // It's all of the hole.
+    (max_radius, max_radius, Rect(299_999, 390_000, 300_001, 400_001)),
+  )
+
+  ring = Ring(Ellipse(0, 0, max_radius, max_radius), a, b)
+  job = each(Job.ring(ring), Job.sector(Sector.of_ring(ring, (-1, 1), (1, 1))))
+  expect painted(Patch(frame), job) == 0 and is_quick(Patch(frame), job, 0)
 }
