@@ -1,22 +1,35 @@
 // A list of coloured shapes, which can be painted into any patch.
-import patchdraw { Color, Ellipse, Line, Patch, Rect }
+import patchdraw { Color, Ellipse, Line, Patch, Rect, Ring, Sector, Triangle }
 
-type Shape = line(Line) | ellipse(Ellipse)
+pub type Shape =
+  | line(Line)
+  | ellipse(Ellipse)
+  | solid_ellipse(Ellipse)
+  | ring(Ring)
+  | sector(Sector)
+  | triangle(Triangle)
 
 pub type Drawing { shapes: List<(Shape, Color)> = [], pub readonly bounds: Rect = Rect(0, 0, 0, 0) }
 
 pub fn Drawing.new() -> Drawing { Drawing {} }
 
+pub fn Drawing.add(edit self, shape: Shape, color: Color) {
+  @shapes.push((shape, color))
+  @bounds = @bounds.union(match shape {
+    :line(line) => line.bounds()
+    :ellipse(ellipse) | :solid_ellipse(ellipse) => ellipse.bounds()
+    :ring(ring) => ring.bounds()
+    :sector(sector) => sector.bounds()
+    :triangle(triangle) => triangle.bounds()
+  })
+}
+
 pub fn Drawing.add_line(edit self, from: (Int, Int), to: (Int, Int), color: Color) {
-  line = Line(from.0, from.1, to.0, to.1)
-  @shapes.push((:line(line), color))
-  @bounds = @bounds.union(line.bounds())
+  @add(:line(Line(from.0, from.1, to.0, to.1)), color)
 }
 
 pub fn Drawing.add_ellipse(edit self, centre: (Int, Int), radii: (Int, Int), color: Color) {
-  ellipse = Ellipse(centre.0, centre.1, radii.0, radii.1)
-  @shapes.push((:ellipse(ellipse), color))
-  @bounds = @bounds.union(ellipse.bounds())
+  @add(:ellipse(Ellipse(centre.0, centre.1, radii.0, radii.1)), color)
 }
 
 // Adds centred text, in letters that are 4 * scale wide and 6 * scale tall.
@@ -38,6 +51,10 @@ pub fn Drawing.paint(self, patch: Patch, edit pixels: [Color]) {
     match shape {
       :line(line) => patch.draw_line(edit pixels, line, color)
       :ellipse(ellipse) => patch.draw_ellipse(edit pixels, ellipse, color)
+      :solid_ellipse(ellipse) => patch.draw_solid_ellipse(edit pixels, ellipse, color)
+      :ring(ring) => patch.draw_ring(edit pixels, ring, color)
+      :sector(sector) => patch.draw_sector(edit pixels, sector, color)
+      :triangle(triangle) => patch.draw_triangle(edit pixels, triangle, color)
     }
   }
 }

@@ -1,6 +1,20 @@
 import ./gauge { Gauge }
-import /tests/pictures { blank, ink }
-import /tests/plain { inked, whole_ellipse, whole_line }
+import /tests/pictures { blank }
+import /tests/plain { filled_in, sector_in, whole_ellipse, whole_line, whole_triangle }
+
+fn whole_shape(shape: Shape) -> List<(Int, Int)> {
+  match shape {
+    :line(line) => whole_line(line)
+    :ellipse(ellipse) => whole_ellipse(ellipse)
+    :solid_ellipse(ellipse) => filled_in(whole_ellipse(ellipse))
+    :ring(ring) => {
+      hole = Set.of(filled_in(whole_ellipse(ring.hole)))
+      filled_in(whole_ellipse(ring.outer)).filter(point => not hole.has(point))
+    }
+    :sector(sector) => sector_in(sector.outer.bounds(), sector)
+    :triangle(triangle) => whole_triangle(triangle)
+  }
+}
 
 test "a real gauge matches the slow way, whole and in patches" {
   gauge = Gauge {
@@ -15,21 +29,16 @@ test "a real gauge matches the slow way, whole and in patches" {
   (dial, needle) = (gauge.dial(), gauge.needle(37.0))
   screen = Patch(dial.bounds)
   clip = each(screen.frame, Rect(-40, -200, 3, 2), Rect(50, -9, 200, 99))
-  var pixels = blank(screen), points = List<(Int, Int)>()
-  for (shape, _) in dial.shapes + needle.shapes {
-    match shape {
-      :line(line) => {
-        screen.clip(clip).draw_line(edit pixels, line, ink)
-        points.append(whole_line(line))
-      }
-      :ellipse(ellipse) => {
-        screen.clip(clip).draw_ellipse(edit pixels, ellipse, ink)
-        points.append(whole_ellipse(ellipse))
-      }
+  var pixels = blank(screen), expected = blank(screen)
+  for (shape, color) in dial.shapes + needle.shapes {
+    for (x, y) in whole_shape(shape) {
+      if clip.has(x, y) { expected[screen.index_of(x, y)] = color }
     }
   }
 
-  expect pixels.has(ink) and pixels == inked(screen, clip, points)
+  dial.paint(screen.clip(clip), edit pixels)
+  needle.paint(screen.clip(clip), edit pixels)
+  expect pixels != blank(screen) and pixels == expected
 }
 
 test "a drawing paints each of its shapes in its own color, with the later ones on top" {
