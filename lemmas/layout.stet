@@ -5,6 +5,13 @@ spec fn Window.holds(self, u: Int, v: Int) -> Bool {
   @u_min <= u <= @u_max and @v_min <= v <= @v_max
 }
 
+spec fn Span.holds(self, x: Int) -> Bool { @start <= x < @end }
+
+// Says whether an item of the buffer is in the patch, and in row y.
+spec fn Patch.covers_in_row(self, y: Int, index: Int) -> Bool {
+  @covers(index) and @y_at(index) == y
+}
+
 // These convert between a view's axes and the plane's, for claims.
 spec fn View.x_of(self, u: Int, v: Int) -> Int {
   @x + signed(if @swaps { v } else { u }, @flips_x)
@@ -91,6 +98,19 @@ proof fn area_is_rows(patch: Patch, first: Int, end: Int) {
   claim every i: Int {
     if i >= 0 {
       patch.covers(i) == (first <= i < end and (i - first) % patch.stride < width)
+    }
+  }
+}
+
+// Pixels that are side by side are items that are side by side.
+proof fn span_is_run(patch: Patch, y: Int, start: Int, end: Int) {
+  require start < end, patch.area.holds(start, y), patch.area.holds(end - 1, y)
+
+  spec first = patch.index_for(start, y)
+  claim 0 <= first, first + (end - start) <= patch.end_index()
+  claim every i: Int {
+    if i >= 0 {
+      (patch.y_at(i) == y and start <= patch.x_at(i) < end) == (first <= i < first + (end - start))
     }
   }
 }

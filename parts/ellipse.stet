@@ -55,10 +55,10 @@ pub spec fn Ellipse.paints(self, patch: Patch, index: Int) -> Bool {
   patch.covers(index) and @lights(patch.x_at(index), patch.y_at(index))
 }
 
-// Returns the smallest rectangle that holds all of the ellipse's pixels.
+// Returns the smallest rectangle that holds all of the ellipse's pixels, outlined or solid.
 pub fn Ellipse.bounds(self) -> Rect {
   claim every x: Int, y: Int {
-    if @lights(x, y) { result.holds(x, y) }
+    if @lights(x, y) or @fills(x, y) { result.holds(x, y) }
   }
 
   Rect(@x - @x_radius, @y - @y_radius, @x + @x_radius + 1, @y + @y_radius + 1)

@@ -35,19 +35,37 @@ fn hole_radius(n: Int, outer: Radius) -> Radius fails OutOfRange {
   if 0 <= n <= outer { n } else { fail :hole_radius(n) }
 }
 
+// Says whether a pixel is part of the whole ring.
+pub spec fn Ring.lights(self, x: Int, y: Int) -> Bool {
+  @outer.fills(x, y) and not @hole.fills(x, y)
+}
+
+pub spec fn Ring.paints(self, patch: Patch, index: Int) -> Bool {
+  patch.covers(index) and @lights(patch.x_at(index), patch.y_at(index))
+}
+
 // Returns the outer ellipse's bounds, however little of it is left.
-pub fn Ring.bounds(self) -> Rect { @outer.bounds() }
+pub fn Ring.bounds(self) -> Rect {
+  claim every x: Int, y: Int {
+    if @lights(x, y) { result.holds(x, y) }
+  }
+
+  @outer.bounds()
+}
 
 // Paints the ring's pixels that are in this patch.
 pub simd fn Patch.draw_ring(self, edit pixels: [Color], ring: Ring, color: Color) {
   require pixels.size >= @buffer_size()
   claim never allocates
   claim terminates
+  claim is_painted(pixels, old pixels, color, i => ring.paints(self, i))
 
   visible = @clip(ring.bounds()).area
   if visible.is_empty() or ring.hole.encloses(visible) { return }
 
   for y in visible.top..visible.bottom {
+    invariant is_painted(pixels, old pixels, color, i => ring.paints(self, i) and @y_at(i) < y)
+
     @fill_around(edit pixels, y, ring.outer.row(y), ring.hole.row(y), color)
   }
 }

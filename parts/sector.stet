@@ -79,11 +79,7 @@ inline fn Patch.fill_sector_row(
   require -max_radius <= y - sector.outer.y <= max_radius
 
   span = sector.outer.row(y)
-  gap = if sector.hole is some(hole) {
-    hole.row(y)
-  } else {
-    Span { start: span.end, end: span.end }
-  }
+  gap = if sector.hole is some(hole) { hole.row(y) } else { no_columns }
 
   from = sector.outer.x + sector.from.cut(y - sector.outer.y)
   to = sector.outer.x + sector.to.cut(y - sector.outer.y)

@@ -19,10 +19,12 @@ inline fn Span.union(self, other: Span) -> Span {
 // Paints the part of a span that's in the patch, in one of the patch's rows.
 inline fn Patch.fill_span(self, edit pixels: [Color], y: Int, span: Span, color: Color) {
   proved require pixels.size >= @end_index(), @area.top <= y < @area.bottom
+  claim is_painted(pixels, old pixels, color, i => @covers_in_row(y, i) and span.holds(@x_at(i)))
 
   (start, end) = (max(span.start, @area.left), min(span.end, @area.right))
   if start >= end { return }
   first = @index_of(start, y)
+  proof span_is_run(self, y, start, end)
   edit run = pixels[first..first + (end - start)]
   if run.size >= block { return fill_run(edit run, none, color) }
   for edit pixel in run { pixel = color }
@@ -38,6 +40,9 @@ inline fn Patch.fill_around(
   color: Color,
 ) {
   proved require pixels.size >= @end_index(), @area.top <= y < @area.bottom
+  claim is_painted(pixels, old pixels, color, i => {
+    @covers_in_row(y, i) and span.holds(@x_at(i)) and not gap.holds(@x_at(i))
+  })
 
   @fill_span(edit pixels, y, span.before(gap.start), color)
   @fill_span(edit pixels, y, span.from(gap.end), color)
