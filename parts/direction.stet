@@ -10,8 +10,23 @@ fn direction(pair: (Int, Int)) -> Direction fails OutOfRange {
   Direction { across, down }
 }
 
-// Says whether a clockwise turn that starts at (1, 0) reaches this direction before the other.
+// Says whether a clockwise turn that starts at (1, 0) reaches one direction before another. The
+// first may be the centre, (0, 0), which counts as (1, 0).
+pub spec fn comes_before(x: Int, y: Int, other_x: Int, other_y: Int) -> Bool {
+  opaque
+  across = if x == 0 and y == 0 { 1 } else { x }
+  (half, other_half) = (half_turns(across, y), half_turns(other_x, other_y))
+  if half == other_half { across * other_y > y * other_x } else { half < other_half }
+}
+
+// Returns how many whole half turns there are from (1, 0) to a direction.
+pub spec fn half_turns(x: Int, y: Int) -> Int {
+  if y > 0 or (y == 0 and x > 0) { 0 } else { 1 }
+}
+
 inline fn Direction.is_before(self, other: Direction) -> Bool {
+  claim result == comes_before(@across, @down, other.across, other.down)
+
   if @is_in_first_half() != other.is_in_first_half() { return @is_in_first_half() }
   @across * other.down > @down * other.across
 }
@@ -25,6 +40,7 @@ inline fn Direction.starts_turn(self) -> Bool { @down == 0 and @across > 0 }
 // that are before it are those left of that column. In the other rows, they're the rest.
 inline fn Direction.cut(self, row: Int) -> Int {
   require -max_radius <= row <= max_radius
+  claim @cuts_at(result, row)
 
   if row > 0 and @down > 0 { return (row * @across).floor_div(@down) + 1 }
   if row < 0 and @down < 0 { return -(row * @across).floor_div(-@down) }

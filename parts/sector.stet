@@ -52,20 +52,58 @@ spec fn OutOfRange.is_about(self, pair: (Int, Int)) -> Bool {
     or (self is :no_direction and pair.0 == 0 and pair.1 == 0)
 }
 
+// Says whether a pixel is part of the whole sector.
+pub spec fn Sector.lights(self, x: Int, y: Int) -> Bool {
+  @is_cut_from(x, y) and @sweeps(x - @outer.x, y - @outer.y)
+}
+
+// Says whether a pixel is part of the solid ellipse or the ring that the sector was cut from.
+pub spec fn Sector.is_cut_from(self, x: Int, y: Int) -> Bool {
+  @outer.fills(x, y) and not (@hole is some(hole) and hole.fills(x, y))
+}
+
+// Says whether a direction from the centre is in the sweep.
+pub spec fn Sector.sweeps(self, across: Int, down: Int) -> Bool {
+  opaque
+  has_begun = not comes_before(across, down, @from.across, @from.down)
+  has_ended = not comes_before(across, down, @to.across, @to.down)
+  if @wraps() { has_begun or not has_ended } else { has_begun and not has_ended }
+}
+
+// Says whether the sweep gets round to (1, 0), where the turn starts again.
+pub spec fn Sector.wraps(self) -> Bool {
+  comes_before(@to.across, @to.down, @from.across, @from.down)
+}
+
+pub spec fn Sector.paints(self, patch: Patch, index: Int) -> Bool {
+  patch.covers(index) and @lights(patch.x_at(index), patch.y_at(index))
+}
+
 // Returns the outer ellipse's bounds, however little of it is swept.
-pub fn Sector.bounds(self) -> Rect { @outer.bounds() }
+pub fn Sector.bounds(self) -> Rect {
+  claim every x: Int, y: Int {
+    if @lights(x, y) { result.holds(x, y) }
+  }
+
+  @outer.bounds()
+}
 
 // Paints the sector's pixels that are in this patch.
 pub simd fn Patch.draw_sector(self, edit pixels: [Color], sector: Sector, color: Color) {
   require pixels.size >= @buffer_size()
   claim never allocates
   claim terminates
+  claim is_painted(pixels, old pixels, color, i => sector.paints(self, i))
 
   visible = @clip(sector.bounds()).area
   if visible.is_empty() { return }
   if sector.hole is some(hole) and hole.encloses(visible) { return }
 
-  for y in visible.top..visible.bottom { @fill_sector_row(edit pixels, y, sector, color) }
+  for y in visible.top..visible.bottom {
+    invariant is_painted(pixels, old pixels, color, i => sector.paints(self, i) and @y_at(i) < y)
+
+    @fill_sector_row(edit pixels, y, sector, color)
+  }
 }
 
 inline fn Patch.fill_sector_row(
@@ -77,6 +115,7 @@ inline fn Patch.fill_sector_row(
 ) {
   proved require pixels.size >= @end_index(), @area.top <= y < @area.bottom
   require -max_radius <= y - sector.outer.y <= max_radius
+  claim is_painted(pixels, old pixels, color, i => sector.paints(self, i) and @y_at(i) == y)
 
   span = sector.outer.row(y)
   gap = if sector.hole is some(hole) { hole.row(y) } else { no_columns }
@@ -84,6 +123,7 @@ inline fn Patch.fill_sector_row(
   from = sector.outer.x + sector.from.cut(y - sector.outer.y)
   to = sector.outer.x + sector.to.cut(y - sector.outer.y)
   (left, right) = (min(from, to), max(from, to))
+  proof cuts_give_sweep(sector, y, from, to)
 
   // The sweep is what's between the two cuts, unless it goes on past the end of the turn.
   if sector.to.is_before(sector.from) {
