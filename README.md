@@ -74,7 +74,7 @@ These hold for every shape and patch that's accepted.
 ## What's only tested, or checked at run time
 - **Speed is only tested.** No proof limits the work that comes before those loops. tests/work.tests counts a draw's work, and allows a fixed amount plus a little for each pixel that's painted. A solid shape also gets a little for each row that the patch shares with its bounds, unless the patch is wholly in a ring's hole. It tries round, thin and flattened shapes up to the largest, in tiles and in large patches that they miss, and large shapes that are drawn whole. test/million.stet times such draws in built code, against looser limits.
 - **The buffer's size and `index_of`'s pixel are checked on every call,** and the proofs are about calls that pass. Tests show that a short buffer panics at the call, whether the shape hits the patch or misses it.
-- **Which pixels a triangle paints is only tested,** and so are its bounds, that pieces fit, and moving a needle among solid shapes.
+- **That pieces fit is only tested,** and so are a triangle's bounds, and moving a needle among solid shapes.
 - **The demo is only tested,** including its own code for keeping and repainting a scene. So is the wording of an `OutOfRange`.
 
 The tests also compare patches with plain versions that draw the whole shape, on a real gauge and up to the largest sizes.

@@ -33,8 +33,38 @@ pub fn Triangle.new(x0: Int, y0: Int, x1: Int, y1: Int, x2: Int, y2: Int) -> Tri
   }
 }
 
+// Says whether a pixel is part of the whole triangle.
+pub spec fn Triangle.lights(self, x: Int, y: Int) -> Bool {
+  opaque
+  (any left: Int { left <= x and @is_on_side(left, y) })
+    and (any right: Int { x <= right and @is_on_side(right, y) })
+}
+
+pub spec fn Triangle.is_on_side(self, x: Int, y: Int) -> Bool {
+  @sides().0.lights(x, y) or @sides().1.lights(x, y) or @sides().2.lights(x, y)
+}
+
+pub spec fn Triangle.sides(self) -> (Line, Line, Line) {
+  (
+    Line { x0: @x0, y0: @y0, x1: @x1, y1: @y1 },
+    Line { x0: @x1, y0: @y1, x1: @x2, y1: @y2 },
+    Line { x0: @x2, y0: @y2, x1: @x0, y1: @y0 },
+  )
+}
+
+pub spec fn Triangle.paints(self, patch: Patch, index: Int) -> Bool {
+  patch.covers(index) and @lights(patch.x_at(index), patch.y_at(index))
+}
+
 // Returns the smallest rectangle that holds all of the triangle's pixels.
 pub fn Triangle.bounds(self) -> Rect {
+  claim every x: Int, y: Int {
+    if @lights(x, y) { result.holds(x, y) }
+  }
+
+  proof line_is_in_bounds(@sides().0)
+  proof line_is_in_bounds(@sides().1)
+  proof line_is_in_bounds(@sides().2)
   Rect {
     left: min(min(@x0, @x1), @x2),
     top: min(min(@y0, @y1), @y2),
@@ -48,33 +78,45 @@ pub simd fn Patch.draw_triangle(self, edit pixels: [Color], triangle: Triangle, 
   require pixels.size >= @buffer_size()
   claim never allocates
   claim terminates
+  claim is_painted(pixels, old pixels, color, i => triangle.paints(self, i))
 
   visible = @clip(triangle.bounds()).area
-  for y in visible.top..visible.bottom { @fill_span(edit pixels, y, triangle.row(y), color) }
+  for y in visible.top..visible.bottom {
+    invariant is_painted(pixels, old pixels, color, i => triangle.paints(self, i) and @y_at(i) < y)
+
+    @fill_span(edit pixels, y, triangle.row(y), color)
+  }
 }
 
 inline fn Triangle.row(self, y: Coordinate) -> Span {
-  first = Line { x0: @x0, y0: @y0, x1: @x1, y1: @y1 }
-  second = Line { x0: @x1, y0: @y1, x1: @x2, y1: @y2 }
-  third = Line { x0: @x2, y0: @y2, x1: @x0, y1: @y0 }
-  first.row(y).union(second.row(y)).union(third.row(y))
+  claim every x: Int { result.holds(x) == @lights(x, y) }
+
+  first = Line { x0: @x0, y0: @y0, x1: @x1, y1: @y1 }.row(y)
+  second = Line { x0: @x1, y0: @y1, x1: @x2, y1: @y2 }.row(y)
+  third = Line { x0: @x2, y0: @y2, x1: @x0, y1: @y0 }.row(y)
+  proof rows_join(self, y, first, second, third)
+  first.union(second).union(third)
 }
 
 // Returns the line's pixels in a row.
 inline fn Line.row(self, y: Coordinate) -> Span {
+  claim @has_row(y, result)
+
+  proof line_is_in_bounds(self)
   if y < min(@y0, @y1) or y > max(@y0, @y1) { return no_columns }
   (width, height) = @extent()
   down = max(y - @y0, @y0 - y)
+  slope = Slope.of(@view(height > width), max(width, height), min(width, height))
+  proof slope_is_line(self, @view(height > width), slope)
 
   // These are measured from the first end, toward the second.
   (near, far) = if height == 0 {
     (0, width)
   } else if height > width {
-    across = Slope.of(@view(true), height, width).row_at(down)
+    across = slope.pixel_in_column(down)
     (across, across)
   } else {
-    slope = Slope.of(@view(false), width, height)
-    (if down == 0 { 0 } else { slope.row_end(down - 1) + 1 }, min(slope.row_end(down), width))
+    slope.pixels_in_row(down)
   }
 
   if @x1 < @x0 {
@@ -85,11 +127,22 @@ inline fn Line.row(self, y: Coordinate) -> Span {
 }
 
 // Returns the v of the line's pixel in column u.
-inline fn Slope.row_at(self, u: Length) -> Int { quotient(@error_at(u, 0), @run) }
+inline fn Slope.pixel_in_column(self, u: Length) -> Int {
+  require u <= @run
+  claim 0 <= result <= @rise
+  claim every v: Int { @lights(u, v) == (v == result) }
 
-// Returns the u of the last pixel in row v, as if the line went on past its end.
-inline fn Slope.row_end(self, v: Length) -> Int {
-  require @rise >= 1
+  quotient(@error_at(u, 0), @run)
+}
 
-  quotient(@run - 1 - @error_at(0, v), @rise)
+// Returns the u of the line's first and last pixels in row v.
+inline fn Slope.pixels_in_row(self, v: Length) -> (Int, Int) {
+  require @rise >= 1, v <= @rise
+  claim 0 <= result.0 <= result.1 <= @run
+  claim every u in 0..=@run { @lights(u, v) == (result.0 <= u <= result.1) }
+
+  error = @error_at(0, v)
+  first = if v == 0 { 0 } else { quotient(-error - 1, @rise) + 1 }
+  last = if v == @rise { @run } else { quotient(@run - error - 1, @rise) }
+  (first, last)
 }
