@@ -1,11 +1,11 @@
 // Laws that a caller relies on. They'd catch a fault in the rules for choosing pixels, which the
 // drawing functions' own claims take as given. The package's users can't import this file.
 import ./patchdraw {
-  Color, Ellipse, Line, Patch, Rect, crosses, excess, is_nearest, max_coordinate, max_radius,
-  max_stride,
+  Color, Direction, Ellipse, Line, Patch, Rect, Ring, Sector, a_hole_is_inside_its_ring,
+  comes_before, crosses, excess, half_turns, is_nearest, max_coordinate, max_radius, max_stride,
 }
 
-part laws/needle, lemmas/gaps, lemmas/ties
+part laws/needle, laws/pieces, lemmas/gaps, lemmas/pieces, lemmas/ties
 
 pub type Shape = line(Line) | ellipse(Ellipse)
 

@@ -50,3 +50,36 @@ proof fn reach_spreads(ellipse: Ellipse, u: Int, v: Int, far_u: Int, far_v: Int)
   if u < 0 or v < 0 or ellipse.x_radius == 0 or ellipse.y_radius == 0 { return }
   past_spreads(Arc { a: ellipse.x_radius, b: ellipse.y_radius }, u, v)
 }
+
+proof fn outer_reaches_further(ring: Ring, u: Int, v: Int) {
+  require u >= 0, v >= 0
+  claim if ring.hole.reaches(u, v) { ring.outer.reaches(u, v) }
+
+  spec (outer, hole) = (ring.outer, ring.hole)
+  if outer.x_radius == 0 or outer.y_radius == 0 { return }
+  spec large = Arc { a: outer.x_radius, b: outer.y_radius }
+  if hole.x_radius == 0 or hole.y_radius == 0 {
+    error_grows(large, 0, 2 * v - 1, 0, 2 * large.b)
+    error_grows(large, 2 * u - 1, 0, 2 * large.a, 0)
+    return
+  }
+
+  spec small = Arc { a: hole.x_radius, b: hole.y_radius }
+  larger_curve_holds_more(small, large, 2 * u, 2 * v - 1)
+  larger_curve_holds_more(small, large, 2 * u - 1, 2 * v)
+}
+
+// A point that's inside one curve is inside any whose radii are no smaller.
+proof fn larger_curve_holds_more(small: Arc, large: Arc, p: Int, q: Int) {
+  require small.a <= large.a, small.b <= large.b
+  claim if small.error(p, q) <= 0 { large.error(p, q) <= 0 }
+
+  wider_curve_holds_more(small.a * small.a, large.a * large.a, small.b * small.b, p * p, q * q)
+  wider_curve_holds_more(small.b * small.b, large.b * large.b, large.a * large.a, q * q, p * p)
+}
+
+// The same for one radius at a time. Each number here is a square.
+proof fn wider_curve_holds_more(aa: Int, wider: Int, bb: Int, pp: Int, qq: Int) {
+  require 1 <= aa <= wider, bb >= 1, pp >= 0
+  claim if bb * pp + aa * qq <= 4 * aa * bb { bb * pp + wider * qq <= 4 * wider * bb }
+}

@@ -44,6 +44,15 @@ pub spec fn Ring.paints(self, patch: Patch, index: Int) -> Bool {
   patch.covers(index) and @lights(patch.x_at(index), patch.y_at(index))
 }
 
+// Rounding never takes a pixel of the hole outside the outer ellipse.
+pub proof fn a_hole_is_inside_its_ring(ring: Ring, x: Int, y: Int) {
+  claim if ring.hole.fills(x, y) { ring.outer.fills(x, y) }
+
+  solid_is_not_past(ring.hole, x, y)
+  solid_is_not_past(ring.outer, x, y)
+  outer_reaches_further(ring, unsigned(x - ring.outer.x), unsigned(y - ring.outer.y))
+}
+
 // Returns the outer ellipse's bounds, however little of it is left.
 pub fn Ring.bounds(self) -> Rect {
   claim every x: Int, y: Int {
