@@ -61,12 +61,14 @@ Other libraries break ties and round thin ellipses in other ways, so their pixel
 ## What's proved
 These hold for every shape and patch that's accepted.
 - A draw paints exactly those of the whole shape's pixels that are in the patch, and leaves the rest of the buffer as it was, padding included. So a patch matches a full redraw. `fill` paints exactly the patch.
-- If a needle moves, clearing the union of its old and new bounds and drawing the scene into that leaves the whole buffer as a full redraw would. The needle can be any number of shapes, with any number under it and over it. That's proved of the calls in laws/needle.stet, which are the ones shown above. Your program still has to make them: clear to one color, and draw every shape in the same order each time.
+- If a needle moves, clearing the union of its old and new bounds and drawing the scene into that leaves the whole buffer as a full redraw would. The needle can be any number of shapes of any kind, with any number under it and over it. That's proved of the calls in laws/needle.stet, which are the ones shown above. Your program still has to make them: clear to one color, and draw every shape in the same order each time.
 - A line has both of its ends, and is the same from either. It has no gaps: each of its pixels is joined to both ends by pixels that touch at a side or a corner.
 - An ellipse has its four tips, and no gaps: each of its pixels is joined in that way to the tips of its quarter. Paint can't leak out, since every path along rows and columns from the centre to beyond its bounds meets the outline. Whole radii never give a tie.
+- A solid ellipse has all of its outline. A triangle has every line between two of its corners, so it reaches its tip without a gap, and it's the same in any order of its corners.
+- A sector sweeps clockwise, with its first direction and without its second, whether that's less than half a turn, exactly half or more. It's empty if they point the same way.
 - Pieces fit, with no pixel missed and none shared. A ring and its hole make exactly the solid ellipse. Any number of sectors that follow one another once round make exactly the shape that they were cut from, whatever the lengths of their directions.
-- `bounds()` is the smallest rectangle that holds every pixel of a line or an ellipse, and `union` is the smallest that holds both of its rectangles. `buffer_size()` ends at the frame's last pixel, and is 0 for an empty frame.
-- Floats only propose where an ellipse enters a patch, and whole numbers confirm it or find it again. So none of this depends on how a float rounds.
+- `bounds()` is the smallest rectangle that holds every pixel of a line, an ellipse, a solid ellipse or a triangle. For a ring or a sector, it holds every pixel and is no larger than the outer ellipse's. `union` is the smallest rectangle that holds both of its own. `buffer_size()` ends at the frame's last pixel, and is 0 for an empty frame.
+- Floats only propose where an ellipse enters a patch or where its rows end, and whole numbers confirm it or find it again. So none of this depends on how a float rounds.
 - Numbers are refused exactly when they're outside the limits above, and the `OutOfRange` has one that is.
 - No number that's accepted causes an overflow or a panic. So a program that says `must not panic` can use the package, if it shows that its buffer is long enough.
 - Drawing always ends. It never allocates, and nor does making a shape or a patch, except in a JavaScript build (see Speed).
@@ -75,7 +77,6 @@ These hold for every shape and patch that's accepted.
 ## What's only tested, or checked at run time
 - **Speed is only tested.** No proof limits the work that comes before those loops. tests/work.tests counts a draw's work, and allows a fixed amount plus a little for each pixel that's painted. A solid shape also gets a little for each row that the patch shares with its bounds, unless the patch is wholly in a ring's hole. It tries round, thin and flattened shapes up to the largest, in tiles and in large patches that they miss, and large shapes that are drawn whole. test/million.stet times such draws in built code, against looser limits.
 - **The buffer's size and `index_of`'s pixel are checked on every call,** and the proofs are about calls that pass. Tests show that a short buffer panics at the call, whether the shape hits the patch or misses it.
-- **A triangle's bounds are only tested,** and so is moving a needle among solid shapes.
 - **The demo is only tested,** including its own code for keeping and repainting a scene. So is the wording of an `OutOfRange`.
 
 The tests also compare patches with plain versions that draw the whole shape, on a real gauge and up to the largest sizes.

@@ -1,18 +1,28 @@
 // Laws that a caller relies on. They'd catch a fault in the rules for choosing pixels, which the
 // drawing functions' own claims take as given. The package's users can't import this file.
 import ./patchdraw {
-  Color, Direction, Ellipse, Line, Patch, Rect, Ring, Sector, a_hole_is_inside_its_ring,
+  Color, Direction, Ellipse, Line, Patch, Rect, Ring, Sector, Triangle, a_hole_is_inside_its_ring,
   comes_before, crosses, excess, half_turns, is_nearest, max_coordinate, max_radius, max_stride,
 }
 
 part laws/needle, laws/pieces, lemmas/gaps, lemmas/pieces, lemmas/ties
 
-pub type Shape = line(Line) | ellipse(Ellipse)
+pub type Shape =
+  | line(Line)
+  | ellipse(Ellipse)
+  | solid_ellipse(Ellipse)
+  | ring(Ring)
+  | sector(Sector)
+  | triangle(Triangle)
 
 pub spec fn Shape.lights(self, x: Int, y: Int) -> Bool {
   match self {
     :line(line) => line.lights(x, y)
     :ellipse(ellipse) => ellipse.lights(x, y)
+    :solid_ellipse(ellipse) => ellipse.fills(x, y)
+    :ring(ring) => ring.lights(x, y)
+    :sector(sector) => sector.lights(x, y)
+    :triangle(triangle) => triangle.lights(x, y)
   }
 }
 
@@ -102,6 +112,41 @@ pub spec fn shares_a_side(pixel: (Int, Int), other: (Int, Int)) -> Bool {
   distance(pixel.0, other.0) + distance(pixel.1, other.1) == 1
 }
 
+pub proof fn a_solid_ellipse_has_its_outline(ellipse: Ellipse, x: Int, y: Int) {
+  claim if ellipse.lights(x, y) { ellipse.fills(x, y) }
+}
+
+// A line has no gaps, so the thinnest needle reaches its tip.
+pub proof fn a_triangle_has_its_sides(triangle: Triangle, side: Line, x: Int, y: Int) {
+  require is_corner(triangle, side.x0, side.y0), is_corner(triangle, side.x1, side.y1)
+  claim if side.lights(x, y) { triangle.is_on_side(x, y) and triangle.lights(x, y) }
+
+  ends_decide_line(triangle.sides().0, side, x, y)
+  ends_decide_line(triangle.sides().1, side, x, y)
+  ends_decide_line(triangle.sides().2, side, x, y)
+}
+
+pub spec fn is_corner(triangle: Triangle, x: Int, y: Int) -> Bool {
+  (x == triangle.x0 and y == triangle.y0)
+    or (x == triangle.x1 and y == triangle.y1)
+    or (x == triangle.x2 and y == triangle.y2)
+}
+
+// If two triangles have the same corners, this goes both ways.
+pub proof fn corners_can_come_in_any_order(triangle: Triangle, other: Triangle, x: Int, y: Int) {
+  require is_corner(other, triangle.x0, triangle.y0), is_corner(other, triangle.x1, triangle.y1)
+  require is_corner(other, triangle.x2, triangle.y2)
+  claim if triangle.lights(x, y) { other.lights(x, y) }
+
+  prove every column: Int {
+    if triangle.is_on_side(column, y) { other.is_on_side(column, y) }
+  } by {
+    a_triangle_has_its_sides(other, triangle.sides().0, column, y)
+    a_triangle_has_its_sides(other, triangle.sides().1, column, y)
+    a_triangle_has_its_sides(other, triangle.sides().2, column, y)
+  }
+}
+
 // Bounds that were too large would give the right pixels, and make every patch slower to redraw.
 // Each edge of these touches one of the shape's ends or tips.
 pub proof fn bounds_are_tight(line: Line, ellipse: Ellipse, rect: Rect) {
@@ -114,6 +159,18 @@ pub proof fn bounds_are_tight(line: Line, ellipse: Ellipse, rect: Rect) {
   claim if holds_sides and rect.holds(x, y - b) and rect.holds(x, y + b) {
     is_within(ellipse.bounds(), rect)
   }
+}
+
+pub proof fn solid_bounds_are_not_too_large(
+  triangle: Triangle,
+  ring: Ring,
+  sector: Sector,
+  rect: Rect,
+) {
+  spec holds_two = rect.holds(triangle.x0, triangle.y0) and rect.holds(triangle.x1, triangle.y1)
+  claim if holds_two and rect.holds(triangle.x2, triangle.y2) { is_within(triangle.bounds(), rect) }
+  claim is_within(ring.bounds(), ring.outer.bounds())
+  claim is_within(sector.bounds(), sector.outer.bounds())
 }
 
 pub proof fn a_union_is_tight(first: Rect, second: Rect, rect: Rect) {

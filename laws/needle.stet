@@ -64,6 +64,10 @@ fn draw_layer(patch: Patch, edit pixels: [Color], layer: Layer) {
     match shape {
       :line(line) => patch.draw_line(edit pixels, line, color)
       :ellipse(ellipse) => patch.draw_ellipse(edit pixels, ellipse, color)
+      :solid_ellipse(ellipse) => patch.draw_solid_ellipse(edit pixels, ellipse, color)
+      :ring(ring) => patch.draw_ring(edit pixels, ring, color)
+      :sector(sector) => patch.draw_sector(edit pixels, sector, color)
+      :triangle(triangle) => patch.draw_triangle(edit pixels, triangle, color)
     }
   }
 }
@@ -94,7 +98,10 @@ fn bounds_of(layer: Layer) -> Rect {
   for (shape, _) in layer {
     bounds = bounds.union(match shape {
       :line(line) => line.bounds()
-      :ellipse(ellipse) => ellipse.bounds()
+      :ellipse(ellipse) | :solid_ellipse(ellipse) => ellipse.bounds()
+      :ring(ring) => ring.bounds()
+      :sector(sector) => sector.bounds()
+      :triangle(triangle) => triangle.bounds()
     })
   }
 

@@ -25,6 +25,15 @@ spec fn is_end(line: Line, x: Int, y: Int) -> Bool {
   (x == line.x0 and y == line.y0) or (x == line.x1 and y == line.y1)
 }
 
+// A line has the pixels of any line whose ends are both among its own.
+proof fn ends_decide_line(line: Line, other: Line, x: Int, y: Int) {
+  claim if is_end(line, other.x0, other.y0)
+      and is_end(line, other.x1, other.y1)
+      and other.lights(x, y) {
+    line.lights(x, y)
+  }
+}
+
 proof fn line_goes_on(line: Line, x: Int, y: Int, end_x: Int, end_y: Int) {
   require line.lights(x, y), is_end(line, end_x, end_y)
   claim Shape.line(line).goes_on(x, y, end_x, end_y)
