@@ -98,14 +98,12 @@ test/million.stet times a million redraws of a 16 by 16 tile that a shape passes
 |-|-|-|
 | Line | 0.06 s | 0.06 s |
 | Ellipse | 0.13 s | 0.12 s |
-| Solid ellipse | 0.44 s | 0.59 s |
-| Ring, 8 pixels thick | 0.73 s | 0.88 s |
-| Sector of that ring, at a corner | 1.0 s | 1.1 s |
-| Triangle | 0.67 s | 0.65 s |
+| Solid ellipse | 0.5 s | 0.6 s |
+| Ring, 8 pixels thick | 0.8 s | 0.9 s |
+| Sector of that ring, at a corner | 1.2 s | 1.1 s |
+| Triangle | 0.6 s | 0.7 s |
 
-It also times thin and flattened ellipses, which are as quick at the largest size as at a small one, and shapes that just miss a 4096 by 4096 patch, which take less time than any of those tiles.
-
-A million draws of a ring or a sector whose hole holds that whole patch take 0.03 s.
+It also times thin and flattened ellipses, which are as quick at the largest size as at a small one, and shapes that just miss a 4096 by 4096 patch, which take less time than any of those tiles. A million draws of a ring or a sector whose hole holds that whole patch take 0.03 s.
 
 For a web page or node, build to Wasm. JavaScript gives the same pixels, but its wide integers are on the heap. A million redraws of a tile on the largest ellipse took 15 s as JavaScript, and 0.15 s as Wasm.
 

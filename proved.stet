@@ -2,7 +2,7 @@
 // drawing functions' own claims take as given. The package's users can't import this file.
 import ./patchdraw {
   Color, Direction, Ellipse, Line, Patch, Rect, Ring, Sector, Triangle, a_hole_is_inside_its_ring,
-  comes_before, crosses, excess, half_turns, is_nearest, max_coordinate, max_radius, max_stride,
+  comes_before, crosses, excess, is_nearest, max_coordinate, max_radius, max_stride,
 }
 
 part laws/needle, laws/pieces, lemmas/gaps, lemmas/pieces, lemmas/ties
@@ -141,6 +141,7 @@ pub proof fn corners_can_come_in_any_order(triangle: Triangle, other: Triangle, 
   prove every column: Int {
     if triangle.is_on_side(column, y) { other.is_on_side(column, y) }
   } by {
+    // The reason is the same for each side.
     a_triangle_has_its_sides(other, triangle.sides().0, column, y)
     a_triangle_has_its_sides(other, triangle.sides().1, column, y)
     a_triangle_has_its_sides(other, triangle.sides().2, column, y)

@@ -72,5 +72,4 @@ pub proof fn a_sector_with_no_sweep_is_empty(sector: Sector, x: Int, y: Int) {
   claim not sector.lights(x, y)
 
   length_is_ignored(sector.from, sector.to, x - sector.outer.x, y - sector.outer.y)
-  length_is_ignored(sector.from, sector.to, sector.to.across, sector.to.down)
 }

@@ -102,19 +102,6 @@ proof fn area_is_rows(patch: Patch, first: Int, end: Int) {
   }
 }
 
-// Pixels that are side by side are items that are side by side.
-proof fn span_is_run(patch: Patch, y: Int, start: Int, end: Int) {
-  require start < end, patch.area.holds(start, y), patch.area.holds(end - 1, y)
-
-  spec first = patch.index_for(start, y)
-  claim 0 <= first, first + (end - start) <= patch.end_index()
-  claim every i: Int {
-    if i >= 0 {
-      (patch.y_at(i) == y and start <= patch.x_at(i) < end) == (first <= i < first + (end - start))
-    }
-  }
-}
-
 proof fn places_are_a_row_apart(patch: Patch, view: View, u: Int, v: Int) {
   claim if not (view.flips_x or view.flips_y or view.swaps) {
     patch.place(view, -u, v) == patch.place(view, u, v) - 2 * u

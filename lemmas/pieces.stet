@@ -4,10 +4,6 @@ part of proved
 proof fn length_is_ignored(p: Direction, q: Direction, x: Int, y: Int) {
   require point_the_same_way(p, q)
   claim comes_before(x, y, p.across, p.down) == comes_before(x, y, q.across, q.down)
-
-  prove (p.down > 0) == (q.down > 0) and (p.down < 0) == (q.down < 0)
-  prove half_turns(p.across, p.down) == half_turns(q.across, q.down)
-  prove (x * p.down - y * p.across) * q.down == (x * q.down - y * q.across) * p.down
 }
 
 // Where two sectors meet, the end of one cancels the start of the next. So how many of the first n
@@ -37,8 +33,6 @@ proof fn sweep_is_difference(sector: Sector, x: Int, y: Int) {
     == Int(sector.wraps())
       + Int(comes_before(x, y, to.across, to.down))
       - Int(comes_before(x, y, from.across, from.down))
-
-  three_vectors_balance(from, to, x, y)
 }
 
 // Any three vectors in a plane add up to nothing, when each is weighted by the turn between the

@@ -13,10 +13,6 @@ proof fn rows_join(triangle: Triangle, y: Int, first: Span, second: Span, third:
   spec span = first.union(second).union(third)
   claim every x: Int { span.holds(x) == triangle.lights(x, y) }
 
-  prove every x: Int {
-    if triangle.is_on_side(x, y) { span.holds(x) }
-  }
-
   prove if span.start < span.end {
     triangle.is_on_side(span.start, y) and triangle.is_on_side(span.end - 1, y)
   }

@@ -48,6 +48,7 @@ pub spec fn Ring.paints(self, patch: Patch, index: Int) -> Bool {
 pub proof fn a_hole_is_inside_its_ring(ring: Ring, x: Int, y: Int) {
   claim if ring.hole.fills(x, y) { ring.outer.fills(x, y) }
 
+  // Each of the two is the pixels that aren't past its outline.
   solid_is_not_past(ring.hole, x, y)
   solid_is_not_past(ring.outer, x, y)
   outer_reaches_further(ring, unsigned(x - ring.outer.x), unsigned(y - ring.outer.y))

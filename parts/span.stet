@@ -24,7 +24,6 @@ inline fn Patch.fill_span(self, edit pixels: [Color], y: Int, span: Span, color:
   (start, end) = (max(span.start, @area.left), min(span.end, @area.right))
   if start >= end { return }
   first = @index_of(start, y)
-  proof span_is_run(self, y, start, end)
   edit run = pixels[first..first + (end - start)]
   if run.size >= block { return fill_run(edit run, none, color) }
   for edit pixel in run { pixel = color }
