@@ -29,27 +29,43 @@ inline fn Patch.cut_slope(self, edit pixels: [Color], view: View, slope: Slope, 
   proved require @shows_only(view, slope.run, slope.rise)
   claim is_painted(pixels, old pixels, color, i => slope.paints(self, view, i))
 
-  window = view.window(@area)
+  (u, v, last) = slope.part_in(view.window(@area)) else return
+  @walk_slope(edit pixels, view, slope, u, v, last, color)
+}
+
+// Returns the u and v of the line's first pixel in a window, and the u of its last, if it has any.
+inline fn Slope.part_in(self, window: Window) -> (Length, Length, Length)? {
+  proved require 0 <= window.u_min <= window.u_max <= @run
+  proved require 0 <= window.v_min <= window.v_max <= @rise
+  claim if result is some((first_u, first_v, last_u)) {
+    @lights(first_u, first_v) and first_u <= last_u <= window.u_max
+  }
+
+  claim every u: Int, v: Int {
+    if @lights(u, v) {
+      window.holds(u, v) == (result is some((first_u, _, last_u)) and first_u <= u <= last_u)
+    }
+  }
 
   // From the window's first corner, the line gains `climb` across the window, and would have to
   // gain `room` to get beyond its last row.
-  error = slope.error_at(window.u_min, window.v_min)
-  climb = (window.u_max - window.u_min) * slope.rise
-  room = (window.v_max - window.v_min + 1) * slope.run - error
-  proof corners_decide(slope, window)
-  if room <= 0 or error + climb < 0 { return }
+  error = @error_at(window.u_min, window.v_min)
+  climb = (window.u_max - window.u_min) * @rise
+  room = (window.v_max - window.v_min + 1) * @run - error
+  proof corners_decide(self, window)
+  if room <= 0 or error + climb < 0 { return none }
 
-  last = if climb < room { window.u_max } else { window.u_min + quotient(room - 1, slope.rise) }
+  last = if climb < room { window.u_max } else { window.u_min + quotient(room - 1, @rise) }
   var u = window.u_min, v = window.v_min
   if error < 0 {
-    u += quotient(-error - 1, slope.rise) + 1
-  } else if error >= slope.run {
-    v += quotient(error, slope.run)
+    u += quotient(-error - 1, @rise) + 1
+  } else if error >= @run {
+    v += quotient(error, @run)
   }
 
-  proof is_last_column(slope, window, last)
-  proof is_first_pixel(slope, window, u, v)
-  @walk_slope(edit pixels, view, slope, u, v, last, color)
+  proof is_last_column(self, window, last)
+  proof is_first_pixel(self, window, u, v)
+  (u, v, last)
 }
 
 // Many processors divide 32-bit numbers about three times as fast as 64-bit ones.
