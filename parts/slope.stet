@@ -23,6 +23,14 @@ inline fn Slope.error_at(self, u: Length, v: Length) -> Int {
   u * @rise + @bias - v * @run
 }
 
+// Returns the v of the line's pixel in column u.
+inline fn Slope.v_at(self, u: Length) -> Length {
+  proved require u <= @run
+  claim @lights(u, result)
+
+  quotient(@error_at(u, 0), @run)
+}
+
 // Paints the part of the line that's in the patch, after working out where it enters and leaves.
 inline fn Patch.cut_slope(self, edit pixels: [Color], view: View, slope: Slope, color: Color) {
   proved require pixels.size >= @end_index(), @area.has_pixels()

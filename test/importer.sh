@@ -19,7 +19,7 @@ pub module
 
 must not panic
 
-import cab/patchdraw { Color, Ellipse, Line, OutOfRange, Patch, Rect, Ring, Sector, Triangle }
+import cab/patchdraw { Color, DashedLine, Ellipse, Line, OutOfRange, Patch, Rect, Ring, Sector, Triangle }
 
 pub fn paint(edit pixels: [Color], frame: [Int; 4], stride: Int?, shape: [Int; 4]) fails OutOfRange {
   claim never allocates
@@ -77,6 +77,15 @@ pub fn paint_needle(screen: Patch, edit pixels: [Color], n: [Int; 6]) fails OutO
 
   needle = Triangle.new(n[0], n[1], n[2], n[3], n[4], n[5])
   screen.clip(needle.bounds()).draw_triangle(edit pixels, needle, 1)
+}
+
+pub fn paint_marker(screen: Patch, edit pixels: [Color], line: Line, dash: Int, gap: Int) fails OutOfRange {
+  require pixels.size >= screen.buffer_size()
+  claim never allocates
+  claim terminates
+
+  marker = DashedLine.new(line, dash, gap)
+  screen.clip(marker.bounds()).draw_dashed_line(edit pixels, marker, 1)
 }
 END
 

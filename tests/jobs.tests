@@ -1,11 +1,12 @@
 // The package's ways to paint, as one value, for tests that treat them all alike.
-import patchdraw { Color, Ellipse, Line, Patch, Rect, Ring, Sector, Triangle }
+import patchdraw { Color, DashedLine, Ellipse, Line, Patch, Rect, Ring, Sector, Triangle }
 import ./pictures { blank, ink, picture }
 import ./plain { points_in }
 
 pub type Job =
   | fill
   | line(Line)
+  | dashed_line(DashedLine)
   | ellipse(Ellipse)
   | solid_ellipse(Ellipse)
   | ring(Ring)
@@ -16,6 +17,7 @@ pub fn Job.paint(self, patch: Patch, edit pixels: [Color]) {
   match self {
     :fill => patch.fill(edit pixels, ink)
     :line(line) => patch.draw_line(edit pixels, line, ink)
+    :dashed_line(dashed) => patch.draw_dashed_line(edit pixels, dashed, ink)
     :ellipse(ellipse) => patch.draw_ellipse(edit pixels, ellipse, ink)
     :solid_ellipse(ellipse) => patch.draw_solid_ellipse(edit pixels, ellipse, ink)
     :ring(ring) => patch.draw_ring(edit pixels, ring, ink)

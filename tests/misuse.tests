@@ -1,6 +1,6 @@
 // A caller's mistakes, which have to panic on every call, so that they can't stay hidden until some
 // shape happens to reach the end of the buffer.
-import patchdraw { Ellipse, Line, Patch, Rect, Ring, Sector, Triangle }
+import patchdraw { DashedLine, Ellipse, Line, Patch, Rect, Ring, Sector, Triangle }
 import runtime
 import sim
 import tasks
@@ -50,6 +50,9 @@ test "a buffer that's too short panics before anything is drawn, whether the sha
     Job.ellipse(Ellipse(50, 50, 3, 2)),      // Far away
     Job.ellipse(Ellipse(9, 4, 99, 99)),      // All around the patch
     Job.ellipse(Ellipse(-80, -80, 99, 99)),  // A miss whose bounds overlap the patch
+    Job.dashed_line(DashedLine(Line(1, 1, 5, 3), 2, 1)),
+    Job.dashed_line(DashedLine(Line(0, 0, 19, 9), 1, 99)),
+    Job.dashed_line(DashedLine(Line(30, 0, 40, 9), 2, 1)),
     Job.solid_ellipse(Ellipse(4, 2, 3, 2)),
     Job.solid_ellipse(Ellipse(50, 50, 3, 2)),
     Job.solid_ellipse(Ellipse(9, 4, 99, 99)),

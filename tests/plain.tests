@@ -1,6 +1,6 @@
 // The slow way: these versions know nothing of patches, and share no code with the package.
 import patchdraw {
-  Color, Coordinate, Direction, Ellipse, Line, Patch, Rect, Ring, Sector, Triangle,
+  Color, Coordinate, DashedLine, Direction, Ellipse, Line, Patch, Rect, Ring, Sector, Triangle,
 }
 import ./pictures { blank, frame_around, ink }
 
@@ -42,6 +42,27 @@ pub fn is_on_line(line: Line, x: Int, y: Int) -> Bool {
 
 // Returns the whole number that's nearest to a fraction, or the larger of two.
 fn rounded(top: i128, bottom: i128) -> Int { Int((2 * top + bottom).floor_div(2 * bottom)) }
+
+// Returns every pixel of a dashed line, by taking a dash from the line's pixels, skipping a gap,
+// and so on. The last pixel is always there, and may be there twice.
+pub fn whole_dashed_line(dashed: DashedLine) -> List<(Int, Int)> {
+  var points = List<(Int, Int)>()
+  for stretch in whole_line(dashed.line).chunks(dashed.dash + dashed.gap) {
+    points.extend(stretch.first_items(dashed.dash))
+  }
+
+  points.push((dashed.line.x1, dashed.line.y1))
+  points
+}
+
+// Returns a dashed line's pixels in a frame, for one that's too long to step along.
+pub fn dashed_line_in(frame: Rect, dashed: DashedLine) -> List<(Int, Int)> {
+  DashedLine { line, dash, gap } = dashed
+  points_in(frame).filter(((x, y)) => {
+    steps = max((x - line.x0).abs(), (y - line.y0).abs())
+    is_on_line(line, x, y) and (steps % (dash + gap) < dash or (x == line.x1 and y == line.y1))
+  })
+}
 
 // Returns every pixel of an ellipse, some of them twice: the nearest to the curve in each column
 // and in each row.
