@@ -1,7 +1,7 @@
 // Steps along the longest line and the largest ellipses the slow way, and compares patches of them,
-// and of the solid shapes that they're the edges of.
+// of the line's dashes, and of the solid shapes that they're the edges of.
 import patchdraw {
-  Color, Ellipse, Line, Patch, Rect, Ring, Sector, Triangle, max_coordinate, max_radius,
+  Color, DashedLine, Ellipse, Line, Patch, Rect, Ring, Sector, Triangle, max_coordinate, max_radius,
 }
 
 // Panics unless a one-row buffer that starts at `left` is painted from `first` to `last`.
@@ -17,6 +17,7 @@ fn check_longest_line() {
   (width, height) = (2 * max_coordinate, 1_234_567_891)
   line = Line(-max_coordinate, -max_coordinate, max_coordinate, height - max_coordinate)
   above = Triangle(line.x0, line.y0, line.x1, line.y1, line.x1, line.y0)
+  dashed = DashedLine(line, 4, 3)
   var y = -max_coordinate, first = -max_coordinate, error = 2 * height - width, countdown = 1000
   for x in -max_coordinate..max_coordinate {
     if error >= 0 {
@@ -29,6 +30,12 @@ fn check_longest_line() {
         pixels.fill(0)
         row.draw_triangle(edit pixels, above, 1)
         check_row(pixels, first - 3, first, max_coordinate)
+
+        // A row has one or two of the line's pixels, and either may be in a gap.
+        pixels.fill(0)
+        row.draw_dashed_line(edit pixels, dashed, 1)
+        (starts_in_gap, ends_in_gap) = ((first - line.x0) % 7 >= 4, (x - line.x0) % 7 >= 4)
+        check_row(pixels, first - 3, first + Int(starts_in_gap), x - Int(ends_in_gap))
         countdown = 1000
       }
 

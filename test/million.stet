@@ -2,7 +2,7 @@
 // a few seconds. Walking the largest shapes from their ends would take hours. tests/work.tests has
 // tighter limits, but only counts the work of code that isn't optimized.
 import patchdraw {
-  Color, Ellipse, Line, Patch, Rect, Ring, Sector, Triangle, max_coordinate, max_radius,
+  Color, DashedLine, Ellipse, Line, Patch, Rect, Ring, Sector, Triangle, max_coordinate, max_radius,
 }
 import random
 
@@ -19,6 +19,7 @@ const job_count = 20_000
 
 type Shape =
   | line(Line)
+  | dashed_line(DashedLine)
   | ellipse(Ellipse)
   | solid_ellipse(Ellipse)
   | ring(Ring)
@@ -48,6 +49,13 @@ fn straight_line_job(reach: Int, edit rng: random.Rng) -> Job {
   } else {
     Job { tile: tile_around(0, along), shape: :line(Line(0, -reach, drift, reach)) }
   }
+}
+
+// Returns a dashed line whose gaps are shorter than a tile, and a tile somewhere along it.
+fn dashed_line_job(reach: Int, edit rng: random.Rng) -> Job {
+  job = line_job(reach, edit rng)
+  :line(line) = job.shape else panic("it's a line")
+  Job { ..job, shape: :dashed_line(DashedLine(line, 1 + rng.below(4), 1 + rng.below(4))) }
 }
 
 fn round_ellipse_job(reach: Int, edit rng: random.Rng) -> Job {
@@ -129,6 +137,7 @@ fn near_miss(edit rng: random.Rng) -> Shape {
 fn draw(shape: Shape, patch: Patch, edit pixels: [Color]) {
   match shape {
     :line(line) => patch.draw_line(edit pixels, line, 1)
+    :dashed_line(dashed) => patch.draw_dashed_line(edit pixels, dashed, 1)
     :ellipse(ellipse) => patch.draw_ellipse(edit pixels, ellipse, 1)
     :solid_ellipse(ellipse) => patch.draw_solid_ellipse(edit pixels, ellipse, 1)
     :ring(ring) => patch.draw_ring(edit pixels, ring, 1)
@@ -215,4 +224,8 @@ fn main() {
     "holes around a large screen",
     List.filled_by(job_count, _ => around_screen(edit rng)),
   )
+
+  for reach in [100, max_coordinate] {
+    time_tiles("dashed lines within {reach}", () => dashed_line_job(reach, edit rng))
+  }
 }

@@ -2,7 +2,10 @@
 // patch. A solid shape may also spend a little on each row that the patch shares with its bounds. A
 // test counts CPU time in units of work, at one for each nanosecond, so these limits give the same
 // verdict on any machine. test/million.stet times the built code by the clock.
-import patchdraw { Ellipse, Line, Patch, Rect, Ring, Sector, Triangle, max_coordinate, max_radius }
+import patchdraw {
+  DashedLine, Ellipse, Line, Patch, Rect, Ring, Sector, Triangle, max_coordinate, max_dash_length,
+  max_radius,
+}
 import random
 import sim
 import tasks
@@ -10,8 +13,8 @@ import ./jobs { Job }
 import ./pictures { blank, frame_around, ink }
 import ./plain { frames_on, nearest_height }
 
-// Every line and outline here takes less than half of these. A step along a shape is about 8 units.
-// A solid shape takes about 10 for a pixel, and up to 30 for a row.
+// Every plain line and outline here takes less than half of these. A step along a shape is about 8
+// units. A solid shape takes about 10 for a pixel, and up to 30 for a row.
 const work_to_start = 500
 const work_per_pixel = 50
 
@@ -164,6 +167,33 @@ test "any patch near any line is quick" (seed: u64) {
   x = line.x0 + (line.x1 - line.x0) * percent / 100
   patch = patch_near(x, line.y0 + (line.y1 - line.y0) * percent / 100, edit rng)
   expect is_quick(patch, :line(line), painted(patch, :line(line)))
+}
+
+test "any patch near any dashed line is quick" (seed: u64) {
+  var rng = random.new(seed)
+  reach = max_coordinate - 50_000  // This leaves room for the patch.
+  ends = List.filled_by(4, _ => (2 * rng.below(2) - 1) * any_size(reach, edit rng))
+  lengths = List.filled_by(2, _ => 1 + any_size(max_dash_length - 1, edit rng))
+  line = Line(ends[0], ends[1], ends[2], ends[3])
+  percent = rng.below(101)
+  x = line.x0 + (line.x1 - line.x0) * percent / 100
+  patch = patch_near(x, line.y0 + (line.y1 - line.y0) * percent / 100, edit rng)
+  job = Job.dashed_line(DashedLine(line, lengths[0], lengths[1]))
+  expect is_quick(patch, job, painted(patch, job))
+}
+
+test "a dashed line doesn't pay for its gaps, or for dashes that are outside the patch" {
+  (patch, far) = (Patch(Rect(1, 0, 4001, 4)), max_coordinate)
+  line = each(
+    Line(-far, 0, far, 3),           // Along the whole patch
+    Line(1, 0, 4000, 3),             // Wholly inside
+    Line(-far, -far, far, far),      // Across one end
+    Line(-far, far - 1, far, -far),  // Past the first corner
+  )
+
+  lengths = [1, 900, max_dash_length]
+  job = Job.dashed_line(DashedLine(line, each(lengths), each(lengths)))
+  expect is_quick(patch, job, painted(patch, job))
 }
 
 // A row is allowed as much work as a pixel.
