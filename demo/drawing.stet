@@ -1,8 +1,9 @@
 // A list of coloured shapes, which can be painted into any patch.
-import patchdraw { Color, Ellipse, Line, Patch, Rect, Ring, Sector, Triangle }
+import patchdraw { Color, DashedLine, Ellipse, Line, Patch, Rect, Ring, Sector, Triangle }
 
 pub type Shape =
   | line(Line)
+  | dashed_line(DashedLine)
   | ellipse(Ellipse)
   | solid_ellipse(Ellipse)
   | ring(Ring)
@@ -17,6 +18,7 @@ pub fn Drawing.add(edit self, shape: Shape, color: Color) {
   @shapes.push((shape, color))
   @bounds = @bounds.union(match shape {
     :line(line) => line.bounds()
+    :dashed_line(dashed) => dashed.bounds()
     :ellipse(ellipse) | :solid_ellipse(ellipse) => ellipse.bounds()
     :ring(ring) => ring.bounds()
     :sector(sector) => sector.bounds()
@@ -50,6 +52,7 @@ pub fn Drawing.paint(self, patch: Patch, edit pixels: [Color]) {
   for (shape, color) in @shapes {
     match shape {
       :line(line) => patch.draw_line(edit pixels, line, color)
+      :dashed_line(dashed) => patch.draw_dashed_line(edit pixels, dashed, color)
       :ellipse(ellipse) => patch.draw_ellipse(edit pixels, ellipse, color)
       :solid_ellipse(ellipse) => patch.draw_solid_ellipse(edit pixels, ellipse, color)
       :ring(ring) => patch.draw_ring(edit pixels, ring, color)

@@ -1,10 +1,13 @@
 import ./gauge { Gauge }
 import /tests/pictures { blank }
-import /tests/plain { filled_in, sector_in, whole_ellipse, whole_line, whole_triangle }
+import /tests/plain {
+  filled_in, sector_in, whole_dashed_line, whole_ellipse, whole_line, whole_triangle,
+}
 
 fn whole_shape(shape: Shape) -> List<(Int, Int)> {
   match shape {
     :line(line) => whole_line(line)
+    :dashed_line(dashed) => whole_dashed_line(dashed)
     :ellipse(ellipse) => whole_ellipse(ellipse)
     :solid_ellipse(ellipse) => filled_in(whole_ellipse(ellipse))
     :ring(ring) => {
@@ -24,6 +27,7 @@ test "a real gauge matches the slow way, whole and in patches" {
     full_scale: 100,
     numbered_every: 10,
     safe_limit: 75,
+    target: 46,
   }
 
   (dial, needle) = (gauge.dial(), gauge.needle(37.0))

@@ -1,6 +1,6 @@
 // What a gauge looks like: an enamel face in a brass rim, a scale over three quarters of a turn
-// that may end in a red zone, and a needle.
-import patchdraw { Color, Ellipse, Ring, Sector, Triangle }
+// that may end in a red zone, perhaps a dashed marker, and a needle.
+import patchdraw { Color, DashedLine, Ellipse, Line, Ring, Sector, Triangle }
 import ./drawing { Drawing }
 
 const brass: [Color] = [
@@ -23,6 +23,9 @@ pub data Gauge {
 
   // Readings above this are marked in red.
   safe_limit: Int,
+
+  // The reading to aim for, which gets a dashed marker.
+  target: Int? = none,
 }
 
 pub fn Gauge.dial(self) -> Drawing {
@@ -31,6 +34,12 @@ pub fn Gauge.dial(self) -> Drawing {
   dial.add(:sector(@red_zone()), dark_red)
   dial.add_ellipse(@centre, (@radii.0 - 6, @radii.1 - 6), grey)
   dial.add_text(@title, (@centre.0, @centre.1 + @radii.1 * 2 / 3), 3, brass[2])
+
+  // The marker ends where a short tick begins, and passes under any number in its way.
+  if @target is some(target) {
+    (x, y) = @point(F64(target), 14)
+    dial.add(:dashed_line(DashedLine(Line(@centre.0, @centre.1, x, y), 6, 4)), brass[2])
+  }
 
   ticks = 5 * @full_scale / @numbered_every
   for tick in 0..=ticks {

@@ -27,6 +27,7 @@ const gauges: List<Gauge> = [
     full_scale: 300,
     numbered_every: 25,
     safe_limit: 250,
+    target: 240,
   },
   Gauge {
     title: "MPH",

@@ -1,3 +1,6 @@
+import patchdraw { Line }
+import /tests/plain { points_in, whole_line }
+
 test "moving the needles leaves the same picture as a full redraw" {
   var cab = Cab(), rng = random.new(1)
   for frame in 0..frames by 75 {
@@ -23,6 +26,29 @@ test "the cab shows every dial, with a needle over it at its latest reading" {
   }
 
   expect cab.pixels == expected
+}
+
+// Returns the pixels that the gauges' markers change, with the PSI needle at a reading.
+fn marked_pixels(pressure: F64) -> List<(Int, Int)> {
+  var cab = Cab()
+  _ = cab.show(1, pressure)
+  var unmarked = Cab { ..cab, dials: gauges.map(gauge => Gauge { ..gauge, target: none }.dial()) }
+  unmarked.repaint(cab.screen.area)
+  points_in(cab.screen.area)
+    .filter(((x, y)) => { cab.pixels[y * width + x] != unmarked.pixels[y * width + x] })
+}
+
+test "only the PSI gauge has a marker, from its centre to the tick at 240 and under the needle" {
+  // 240 is 9 degrees above level, and its tick begins 146 pixels out. The boss and the tick cover
+  // the marker's ends.
+  path = whole_line(Line(425, 190, 569, 167))
+  marked = marked_pixels(0.0)
+  expect marked.all(point => path.has(point))
+  expect path.map(point => if marked.has(point) { "#" } else { "." }).join("")
+    == "..........{"######....".repeat(13)}####."
+
+  // The needle's tip is at (567, 167), so one pixel shows beyond it and one just below it.
+  expect marked_pixels(240.0) == [(568, 167), (565, 168)]
 }
 
 test "the saved picture is a BMP file, with its top row first and blue as each pixel's first byte" {
