@@ -11,7 +11,7 @@ part parts/rect, parts/patch, parts/fill, parts/view
 part parts/line, parts/slope, parts/dashed
 part parts/ellipse, parts/arc, parts/entry, parts/quarter
 part parts/span, parts/solid, parts/ring, parts/direction, parts/sector, parts/triangle
-part lemmas/layout, lemmas/slope, lemmas/arc, lemmas/quarter
+part lemmas/layout, lemmas/slope, lemmas/dashed, lemmas/arc, lemmas/quarter
 part lemmas/solid, lemmas/sweep, lemmas/triangle
 
 // A line's error term multiplies its width by its height. At this limit that's 4 * 10^18, which

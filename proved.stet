@@ -1,14 +1,16 @@
 // Laws that a caller relies on. They'd catch a fault in the rules for choosing pixels, which the
 // drawing functions' own claims take as given. The package's users can't import this file.
 import ./patchdraw {
-  Color, Direction, Ellipse, Line, Patch, Rect, Ring, Sector, Triangle, a_hole_is_inside_its_ring,
-  comes_before, crosses, excess, is_nearest, max_coordinate, max_radius, max_stride,
+  Color, DashedLine, Direction, Ellipse, Line, Patch, Rect, Ring, Sector, Triangle,
+  a_hole_is_inside_its_ring, comes_before, crosses, excess, is_nearest, max_coordinate,
+  max_dash_length, max_radius, max_stride,
 }
 
 part laws/needle, laws/pieces, lemmas/gaps, lemmas/pieces, lemmas/ties
 
 pub type Shape =
   | line(Line)
+  | dashed_line(DashedLine)
   | ellipse(Ellipse)
   | solid_ellipse(Ellipse)
   | ring(Ring)
@@ -18,6 +20,7 @@ pub type Shape =
 pub spec fn Shape.lights(self, x: Int, y: Int) -> Bool {
   match self {
     :line(line) => line.lights(x, y)
+    :dashed_line(dashed) => dashed.lights(x, y)
     :ellipse(ellipse) => ellipse.lights(x, y)
     :solid_ellipse(ellipse) => ellipse.fills(x, y)
     :ring(ring) => ring.lights(x, y)
@@ -64,6 +67,31 @@ pub proof fn either_end_can_come_first(line: Line, reversed: Line, x: Int, y: In
   require (reversed.x0, reversed.y0, reversed.x1, reversed.y1)
     == (line.x1, line.y1, line.x0, line.y0)
   claim line.lights(x, y) == reversed.lights(x, y)
+}
+
+pub proof fn a_dashed_line_stays_on_its_line(dashed: DashedLine, x: Int, y: Int) {
+  claim if dashed.lights(x, y) { dashed.line.lights(x, y) }
+  claim dashed.bounds() == dashed.line.bounds()
+}
+
+// So a marker reaches the scale, whatever its lengths.
+pub proof fn a_dashed_line_has_both_ends(dashed: DashedLine) {
+  spec line = dashed.line
+  claim dashed.lights(line.x0, line.y0), dashed.lights(line.x1, line.y1)
+}
+
+// The count that dashes are measured by is 0 at the first end, changes by 1 between pixels that
+// touch, and is different for each pixel. So a dash has as many pixels however the line slants.
+pub proof fn steps_count_a_lines_pixels(line: Line, x: Int, y: Int, other_x: Int, other_y: Int) {
+  require line.lights(x, y), line.lights(other_x, other_y)
+  claim line.steps_to(line.x0, line.y0) == 0
+  claim distance(line.steps_to(x, y), line.steps_to(other_x, other_y))
+    == max(distance(x, other_x), distance(y, other_y))
+
+  // Each of the three distances is along the line's longer axis.
+  line_rises_slowly(line, x, y, other_x, other_y)
+  line_rises_slowly(line, x, y, line.x0, line.y0)
+  line_rises_slowly(line, other_x, other_y, line.x0, line.y0)
 }
 
 pub proof fn an_ellipse_has_its_tips(ellipse: Ellipse) {
@@ -189,6 +217,7 @@ pub spec fn is_within(inner: Rect, outer: Rect) -> Bool {
 // The claims on `new` use the package's constants, so they'd still hold if one of those slipped.
 pub proof fn the_limits_are_as_documented() {
   claim max_coordinate == 1_000_000_000, max_radius == 500_000, max_stride == 2_000_000_001
+  claim max_dash_length == 1_000_000
 }
 
 // So a buffer is only too short if it lacks one of the frame's pixels.

@@ -63,6 +63,7 @@ fn draw_layer(patch: Patch, edit pixels: [Color], layer: Layer) {
   for (shape, color) in layer {
     match shape {
       :line(line) => patch.draw_line(edit pixels, line, color)
+      :dashed_line(dashed) => patch.draw_dashed_line(edit pixels, dashed, color)
       :ellipse(ellipse) => patch.draw_ellipse(edit pixels, ellipse, color)
       :solid_ellipse(ellipse) => patch.draw_solid_ellipse(edit pixels, ellipse, color)
       :ring(ring) => patch.draw_ring(edit pixels, ring, color)
@@ -98,6 +99,7 @@ fn bounds_of(layer: Layer) -> Rect {
   for (shape, _) in layer {
     bounds = bounds.union(match shape {
       :line(line) => line.bounds()
+      :dashed_line(dashed) => dashed.bounds()
       :ellipse(ellipse) | :solid_ellipse(ellipse) => ellipse.bounds()
       :ring(ring) => ring.bounds()
       :sector(sector) => sector.bounds()

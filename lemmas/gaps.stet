@@ -56,6 +56,31 @@ proof fn nearest_goes_on(u: Int, v: Int, run: Int, rise: Int, end_u: Int, end_v:
     or is_nearest(toward(u, end_u), toward(v, end_v), run, rise)
 }
 
+// So it crosses no more rows than columns between any two of its pixels.
+proof fn nearest_rises_slowly(u: Int, v: Int, p: Int, q: Int, run: Int, rise: Int) {
+  spec has_both = is_nearest(u, v, run, rise) and is_nearest(p, q, run, rise)
+  claim if has_both and distance(0, rise) <= distance(0, run) { distance(v, q) <= distance(u, p) }
+
+  spec (width, height) = (distance(0, run), distance(0, rise))
+  if not has_both or height > width { return }
+
+  // Rounding two pixels adds less than one row to what the true line rises between them.
+  prove (distance(v, q) - 1) * width < distance(u, p) * height
+  prove distance(u, p) * height <= distance(u, p) * width
+}
+
+proof fn line_rises_slowly(line: Line, x: Int, y: Int, other_x: Int, other_y: Int) {
+  require line.lights(x, y), line.lights(other_x, other_y)
+
+  spec (run, rise) = (line.x1 - line.x0, line.y1 - line.y0)
+  spec (across, down) = (distance(x, other_x), distance(y, other_y))
+  claim if distance(0, rise) > distance(0, run) { across <= down } else { down <= across }
+
+  spec (u, v, p, q) = (x - line.x0, y - line.y0, other_x - line.x0, other_y - line.y0)
+  nearest_rises_slowly(u, v, p, q, run, rise)
+  nearest_rises_slowly(v, u, q, p, rise, run)
+}
+
 proof fn ellipse_joins_tip(ellipse: Ellipse, x: Int, y: Int, tip_x: Int, tip_y: Int) {
   require ellipse.lights(x, y), is_tip_for(ellipse, x, y, tip_x, tip_y)
   claim Shape.ellipse(ellipse).joins(x, y, tip_x, tip_y)

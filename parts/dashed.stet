@@ -29,9 +29,14 @@ pub fn DashedLine.new(line: Line, dash: Int, gap: Int) -> DashedLine fails OutOf
 
 // Says whether a pixel is part of the whole dashed line.
 pub spec fn DashedLine.lights(self, x: Int, y: Int) -> Bool {
-  // A line has one pixel for each step along its longer axis.
-  steps = max(unsigned(x - @line.x0), unsigned(y - @line.y0))
-  @line.lights(x, y) and (@is_in_dash(steps) or (x == @line.x1 and y == @line.y1))
+  @line.lights(x, y) and (@is_in_dash(@line.steps_to(x, y)) or (x == @line.x1 and y == @line.y1))
+}
+
+// How many of the line's pixels come before this one. It has one for each step along its longer
+// axis.
+pub spec fn Line.steps_to(self, x: Int, y: Int) -> Int {
+  opaque
+  max(unsigned(x - @x0), unsigned(y - @y0))
 }
 
 // Says whether the pixel that's this many steps from the first end is in a dash.
@@ -46,7 +51,6 @@ pub spec fn DashedLine.paints(self, patch: Patch, index: Int) -> Bool {
 
 // Returns the plain line's bounds.
 pub fn DashedLine.bounds(self) -> Rect {
-  claim result == @line.bounds()
   claim every x: Int, y: Int {
     if @lights(x, y) { result.holds(x, y) }
   }
@@ -63,15 +67,22 @@ pub fn Patch.draw_dashed_line(self, edit pixels: [Color], dashed: DashedLine, co
 
   line = dashed.line
   visible = @clip(line.bounds())
+  proof same_layout(self, visible)
   if visible.area.is_empty() { return }
 
   (width, height) = line.extent()
   view = line.view(height > width)
   slope = Slope.of(view, max(width, height), min(width, height))
+  proof slope_is_line(line, view, slope)
+  proof u_counts_steps(line, view)
   visible.cut_dashes(edit pixels, view, slope, dashed, color)
 
   // The last pixel may be in a gap.
-  if @area.has(line.x1, line.y1) { pixels[@index_of(line.x1, line.y1)] = color }
+  if @area.has(line.x1, line.y1) {
+    proof pixel_has_one_place(self, line.x1, line.y1)
+    prove line.lights(line.x1, line.y1)
+    pixels[@index_of(line.x1, line.y1)] = color
+  }
 }
 
 // Paints the part of each dash that's in the patch. It jumps over the gaps, so a long one costs no
@@ -86,13 +97,22 @@ fn Patch.cut_dashes(
 ) {
   proved require pixels.size >= @end_index(), @area.has_pixels()
   proved require @shows_only(view, slope.run, slope.rise)
+  claim is_painted(pixels, old pixels, color, i => dashed.paints_along(slope, self, view, i))
 
   (first, _, last) = slope.part_in(view.window(@area)) else return
   period = dashed.dash + dashed.gap
   var start = first - first % period
   while start <= last {
+    invariant start >= 0, start % period == 0
+    invariant is_painted(
+      pixels,
+      old pixels,
+      color,
+      i => dashed.paints_along(slope, self, view, i) and @u_at(view, i) < start,
+    )
     decreases last - start
 
+    proof a_gap_follows_each_dash(dashed, start)
     (from, to) = (max(start, first), min(start + dashed.dash - 1, last))
     if from <= to {
       @walk_slope(edit pixels, view, slope, from, slope.v_at(from), to, color)
