@@ -1,5 +1,5 @@
 # patchdraw
-Draws lines, upright ellipses, solid ellipses, rings, sectors and triangles into any rectangular patch of your pixel buffer, with exactly the pixels that a full redraw would put there. It works out where a line or an outline enters the patch and what Bresenham's error term would be there, and steps on from that point. For a solid shape, it works out where each of the patch's rows starts and ends. So a small patch is quick however large the shape is, and patches join without a seam.
+Draws plain and dashed lines, upright ellipses, solid ellipses, rings, sectors and triangles into any rectangular patch of your pixel buffer, with exactly the pixels that a full redraw would put there. It works out where a line or an outline enters the patch and what Bresenham's error term would be there, and steps on from that point. For a solid shape, it works out where each of the patch's rows starts and ends. So a small patch is quick however large the shape is, and patches join without a seam.
 
 Add it to a program with `stet add PATH/TO/patchdraw cab/patchdraw`.
 
@@ -27,10 +27,11 @@ fn main() {
 }
 ```
 
-Each solid shape is drawn in the same way, as in `patch.draw_ring(edit pixels, rim, color)`.
+Each other shape is drawn in the same way, as in `patch.draw_ring(edit pixels, rim, color)`.
 
 | To make it | To draw it |
 |-|-|
+| `DashedLine(line, dash, gap)` | `draw_dashed_line` |
 | `Ellipse(x, y, x_radius, y_radius)` | `draw_solid_ellipse` |
 | `Ring(ellipse, hole_x_radius, hole_y_radius)`, whose `outer` and `hole` are ellipses | `draw_ring` |
 | `Sector.of_ellipse(ellipse, from, to)` or `Sector.of_ring(ring, from, to)`, where a direction is `(across, down)` | `draw_sector` |
@@ -43,11 +44,12 @@ The demo animates a steam locomotive's three gauges in that way, and saves the l
 ## Buffers and limits
 - A pixel is a u32, with its channels in any order, and drawing overwrites it. Rows run from the top down. A `Rect` leaves out its right and bottom edges.
 - `Patch(frame)` says which pixels your buffer holds: the screen, or a tile from anywhere in the plane. If its rows are padded, write `Patch(frame, stride: n)`, with n in pixels. `clip` narrows a patch to any rectangle.
-- Coordinates run from -1,000,000,000 to 1,000,000,000, radii from 0 to 500,000, and a stride from the frame's width to 2,000,000,001. A frame's right and bottom edges may be one past the largest coordinate, so that it can hold that pixel. Each radius of a ring's hole runs from 0 to the matching outer radius, and a direction is two coordinates that aren't both 0. Making a shape or a `Patch` fails with `OutOfRange` for anything else.
+- Coordinates run from -1,000,000,000 to 1,000,000,000, radii from 0 to 500,000, and a stride from the frame's width to 2,000,000,001. A frame's right and bottom edges may be one past the largest coordinate, so that it can hold that pixel. Each radius of a ring's hole runs from 0 to the matching outer radius, and a direction is two coordinates that aren't both 0. A dash and a gap each run from 1 to 1,000,000. Making a shape or a `Patch` fails with `OutOfRange` for anything else.
 - A buffer that's shorter than `buffer_size()` is a bug in the caller, and panics before anything is drawn. That's checked on every call. So is the pixel that you give `index_of(x, y)`, which has to be in the frame.
 
 ## Which pixels
 - **A line** includes both ends. It has the nearest pixel in each column, or in each row if it's taller than it's wide. A tie goes down or to the right, so it doesn't matter which end comes first.
+- **A dashed line** goes along a line's pixels from its first end, painting `dash` of them and then leaving `gap` of them as they were, however it slants. It always reaches its other end: the last pixel is painted even if it falls in a gap, so ten pixels with dashes of 3 and gaps of 2 are `###..###.#`. Its bounds are the plain line's.
 - **An ellipse** is an outline. It has the nearest pixel wherever the true curve crosses the middle of a column or a row, so a thin one reaches its tips. Whole radii never give a tie. If a radius is 0, it's a line or a single pixel.
 - **A solid ellipse** has, in each row, every pixel from the leftmost to the rightmost of the outline.
 - **A ring** is a solid ellipse without the pixels of a second one, its hole. The smallest hole removes one pixel, and the largest leaves nothing.
@@ -62,12 +64,13 @@ Other libraries break ties and round thin ellipses in other ways, so their pixel
 These hold for every shape and patch that's accepted.
 - A draw paints exactly those of the whole shape's pixels that are in the patch, and leaves the rest of the buffer as it was, padding included. So a patch matches a full redraw. `fill` paints exactly the patch.
 - If a needle moves, clearing the union of its old and new bounds and drawing the scene into that leaves the whole buffer as a full redraw would. The needle can be any number of shapes of any kind, with any number under it and over it. That's proved of the calls in laws/needle.stet, which are the ones shown above. Your program still has to make them: clear to one color, and draw every shape in the same order each time.
-- A line has both of its ends, and is the same from either. It has no gaps: each of its pixels is joined to both ends by pixels that touch at a side or a corner.
+- A plain line has both of its ends, and is the same from either. It has no gaps: each of its pixels is joined to both ends by pixels that touch at a side or a corner.
+- A dashed line has both of its ends, the plain line's bounds, and no pixel that the plain line lacks. Its lengths are counted in the line's own pixels, at any slant.
 - An ellipse has its four tips, and no gaps: each of its pixels is joined in that way to the tips of its quarter. Paint can't leak out, since every path along rows and columns from the centre to beyond its bounds meets the outline. Whole radii never give a tie.
 - A solid ellipse has all of its outline. A triangle has every line between two of its corners, so it reaches its tip without a gap, and it's the same in any order of its corners.
 - A sector sweeps clockwise, with its first direction and without its second, whether that's less than half a turn, exactly half or more. It's empty if they point the same way.
 - Pieces fit, with no pixel missed and none shared. A ring and its hole make exactly the solid ellipse. Any number of sectors that follow one another once round make exactly the shape that they were cut from, whatever the lengths of their directions.
-- `bounds()` is the smallest rectangle that holds every pixel of a line, an ellipse, a solid ellipse or a triangle. For a ring or a sector, it holds every pixel and is no larger than the outer ellipse's. `union` is the smallest rectangle that holds both of its own. `buffer_size()` ends at the frame's last pixel, and is 0 for an empty frame.
+- `bounds()` is the smallest rectangle that holds every pixel of a plain or dashed line, an ellipse, a solid ellipse or a triangle. For a ring or a sector, it holds every pixel and is no larger than the outer ellipse's. `union` is the smallest rectangle that holds both of its own. `buffer_size()` ends at the frame's last pixel, and is 0 for an empty frame.
 - Floats only propose where an ellipse enters a patch or where its rows end, and whole numbers confirm it or find it again. So none of this depends on how a float rounds.
 - Numbers are refused exactly when they're outside the limits above, and the `OutOfRange` has one that is.
 - No number that's accepted causes an overflow or a panic. So a program that says `must not panic` can use the package, if it shows that its buffer is long enough.
@@ -75,7 +78,7 @@ These hold for every shape and patch that's accepted.
 - Each pass of the loops that step along a line or an outline paints a visible pixel that they haven't yet painted.
 
 ## What's only tested, or checked at run time
-- **Speed is only tested.** No proof limits the work that comes before those loops. tests/work.tests counts a draw's work, and allows a fixed amount plus a little for each pixel that's painted. A solid shape also gets a little for each row that the patch shares with its bounds, unless the patch is wholly in a ring's hole. It tries round, thin and flattened shapes up to the largest, in tiles and in large patches that they miss, and large shapes that are drawn whole. test/million.stet times such draws in built code, against looser limits.
+- **Speed is only tested.** No proof limits the work that comes before those loops. tests/work.tests counts a draw's work, and allows a fixed amount plus a little for each pixel that's painted, with nothing for a dashed line's gaps. A solid shape also gets a little for each row that the patch shares with its bounds, unless the patch is wholly in a ring's hole. It tries round, thin and flattened shapes up to the largest, in tiles and in large patches that they miss, and large shapes that are drawn whole. test/million.stet times such draws in built code, against looser limits.
 - **The buffer's size and `index_of`'s pixel are checked on every call,** and the proofs are about calls that pass. Tests show that a short buffer panics at the call, whether the shape hits the patch or misses it.
 - **The demo is only tested,** including its own code for keeping and repainting a scene. So is the wording of an `OutOfRange`.
 
@@ -90,13 +93,14 @@ These times are for one core of a 2.5 GHz Intel Xeon. bench/cab.stet draws a 192
 | Clear and redraw the whole screen | 0.72 ms |
 | Clear a tile of 16 to 64 pixels a side, and draw a shape of any size across it | 0.23 µs |
 
-A line or an outline that's nowhere near the patch costs a few comparisons and no call, so there's no need to test its bounds first. The package uses no memory but its stack, so that program's 8.4 MB is nearly all the screen's buffer.
+A plain line or an outline that's nowhere near the patch costs a few comparisons and no call, so there's no need to test its bounds first. The package uses no memory but its stack, so that program's 8.4 MB is nearly all the screen's buffer.
 
 test/million.stet times a million redraws of a 16 by 16 tile that a shape passes through, including clearing it.
 
 | Shape | Small (100) | Largest |
 |-|-|-|
 | Line | 0.06 s | 0.06 s |
+| Dashed line, with lengths of 1 to 4 | 0.15 s | 0.13 s |
 | Ellipse | 0.13 s | 0.12 s |
 | Solid ellipse | 0.5 s | 0.6 s |
 | Ring, 8 pixels thick | 0.8 s | 0.9 s |
