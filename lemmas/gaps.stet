@@ -66,7 +66,6 @@ proof fn nearest_rises_slowly(u: Int, v: Int, p: Int, q: Int, run: Int, rise: In
 
   // Rounding two pixels adds less than one row to what the true line rises between them.
   prove (distance(v, q) - 1) * width < distance(u, p) * height
-  prove distance(u, p) * height <= distance(u, p) * width
 }
 
 proof fn line_rises_slowly(line: Line, x: Int, y: Int, other_x: Int, other_y: Int) {

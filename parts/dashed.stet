@@ -103,6 +103,7 @@ fn Patch.cut_dashes(
   period = dashed.dash + dashed.gap
   var start = first - first % period
   while start <= last {
+    // Each pass is for the dash that begins at `start`, which may be before the patch.
     invariant start >= 0, start % period == 0
     invariant is_painted(
       pixels,
