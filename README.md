@@ -63,22 +63,22 @@ Other libraries break ties and round thin ellipses in other ways, so their pixel
 ## What's proved
 These hold for every shape and patch that's accepted.
 - A draw paints exactly those of the whole shape's pixels that are in the patch, and leaves the rest of the buffer as it was, padding included. So a patch matches a full redraw. `fill` paints exactly the patch.
-- If a needle moves, clearing the union of its old and new bounds and drawing the scene into that leaves the whole buffer as a full redraw would. The needle can be any number of shapes of any kind, with any number under it and over it. That's proved of the calls in laws/needle.stet, which are the ones shown above. Your program still has to make them: clear to one color, and draw every shape in the same order each time.
+- When a needle moves, you can clear just the union of its old and new bounds and draw the scene into that, as in the example. The whole buffer ends up as a full redraw would leave it. The needle can be any number of shapes of any kind, with any number under it and over it. Your program has to start from a full redraw, clear to the same color, and draw every shape in the same order each time, as laws/needle.stet does.
 - A plain line has both of its ends, and is the same from either. It has no gaps: each of its pixels is joined to both ends by pixels that touch at a side or a corner.
-- A dashed line has both of its ends, the plain line's bounds, and no pixel that the plain line lacks. Its lengths are counted in the line's own pixels, at any slant.
-- An ellipse has its four tips, and no gaps: each of its pixels is joined in that way to the tips of its quarter. Paint can't leak out, since every path along rows and columns from the centre to beyond its bounds meets the outline. Whole radii never give a tie.
+- A dashed line has both of its ends, the plain line's bounds, and no pixel that the plain line lacks. Its lengths are counted in the line's own pixels, at any slant. Its last pixel is painted even in a gap, so the last dash can be one pixel too long.
+- An ellipse has its four tips, and no gaps: each of its pixels is joined to the tips of its quarter by pixels that touch. Paint can't leak out, since every path along rows and columns from the centre to beyond its bounds meets the outline. Whole radii never give a tie.
 - A solid ellipse has all of its outline. A triangle has every line between two of its corners, so it reaches its tip without a gap, and it's the same in any order of its corners.
 - A sector sweeps clockwise, with its first direction and without its second, whether that's less than half a turn, exactly half or more. It's empty if they point the same way.
-- Pieces fit, with no pixel missed and none shared. A ring and its hole make exactly the solid ellipse. Any number of sectors that follow one another once round make exactly the shape that they were cut from, whatever the lengths of their directions.
-- `bounds()` is the smallest rectangle that holds every pixel of a plain or dashed line, an ellipse, a solid ellipse or a triangle. For a ring or a sector, it holds every pixel and is no larger than the outer ellipse's. `union` is the smallest rectangle that holds both of its own. `buffer_size()` ends at the frame's last pixel, and is 0 for an empty frame.
-- Floats only propose where an ellipse enters a patch or where its rows end, and whole numbers confirm it or find it again. So none of this depends on how a float rounds.
-- Numbers are refused exactly when they're outside the limits above, and the `OutOfRange` has one that is.
-- No number that's accepted causes an overflow or a panic. So a program that says `must not panic` can use the package, if it shows that its buffer is long enough.
+- Pieces fit, with no pixel missed and none shared. A ring and its hole make exactly the solid ellipse. Two or more sectors that follow one another once round make exactly the shape that they were cut from. One sector can't go all the way round.
+- `bounds()` is the smallest rectangle that holds every pixel of a plain or dashed line, an ellipse, a solid ellipse or a triangle. For a ring or a sector, it holds every pixel and is no larger than the outer ellipse's. `a.union(b)` is the smallest rectangle that holds both a and b. `buffer_size()` ends at the frame's last pixel, and is 0 for an empty frame.
+- No pixel depends on how a float rounds. Floats only make a first guess, which whole numbers confirm or correct.
+- Numbers are refused exactly when they're outside the limits above, and the `OutOfRange` names a number that's at fault, or the direction (0, 0).
+- No number that's accepted causes an overflow or a panic. So a program that says `must not panic` can use the package, if it shows that its buffer is long enough and that any pixel it gives `index_of` is in the frame.
 - Drawing always ends. It never allocates, and nor does making a shape or a patch, except in a JavaScript build (see Speed).
-- Each pass of the loops that step along a line or an outline paints a visible pixel that they haven't yet painted.
+- Each step along a plain line, a single dash or an outline paints a new pixel of the patch.
 
 ## What's only tested, or checked at run time
-- **Speed is only tested.** No proof limits the work that comes before those loops. tests/work.tests counts a draw's work, and allows a fixed amount plus a little for each pixel that's painted, with nothing for a dashed line's gaps. A solid shape also gets a little for each row that the patch shares with its bounds, unless the patch is wholly in a ring's hole. It tries round, thin and flattened shapes up to the largest, in tiles and in large patches that they miss, and large shapes that are drawn whole. test/million.stet times such draws in built code, against looser limits.
+- **Speed is only tested.** No proof limits the work of finding where a shape enters the patch, of going from one dash to the next, or of drawing a solid shape. tests/work.tests counts a draw's work, and allows a fixed amount plus a little for each pixel that's painted, with nothing for a dashed line's gaps. A solid shape also gets a little for each row that the patch shares with its bounds, unless the patch is wholly in a ring's hole. It tries round, thin and flattened shapes up to the largest, in tiles and in large patches that they miss, and large shapes that are drawn whole. test/million.stet times such draws in built code, against looser limits.
 - **The buffer's size and `index_of`'s pixel are checked on every call,** and the proofs are about calls that pass. Tests show that a short buffer panics at the call, whether the shape hits the patch or misses it.
 - **The demo is only tested,** including its own code for keeping and repainting a scene. So is the wording of an `OutOfRange`.
 
