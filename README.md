@@ -43,20 +43,20 @@ The demo animates a steam locomotive's three gauges in that way, and saves the l
 
 ## Buffers and limits
 - A pixel is a u32, with its channels in any order, and drawing overwrites it. Rows run from the top down. A `Rect` leaves out its right and bottom edges.
-- `Patch(frame)` says which pixels your buffer holds: the screen, or a tile from anywhere in the plane. If its rows are padded, write `Patch(frame, stride: n)`, with n in pixels. `clip` narrows a patch to any rectangle.
+- `Patch(frame)` says which pixels your buffer holds: the screen, or a tile from anywhere in the plane. If its rows are padded, write `Patch(frame, stride: n)`, with n in pixels. `clip` narrows a patch to any rectangle, whose edges can be any Ints.
 - Coordinates run from -1,000,000,000 to 1,000,000,000, radii from 0 to 500,000, and a stride from the frame's width to 2,000,000,001. A frame's right and bottom edges may be one past the largest coordinate, so that it can hold that pixel. Each radius of a ring's hole runs from 0 to the matching outer radius, and a direction is two coordinates that aren't both 0. A dash and a gap each run from 1 to 1,000,000. Making a shape or a `Patch` fails with `OutOfRange` for anything else.
 - A buffer that's shorter than `buffer_size()` is a bug in the caller, and panics before anything is drawn. That's checked on every call. So is the pixel that you give `index_of(x, y)`, which has to be in the frame.
 
 ## Which pixels
 - **A line** includes both ends. It has the nearest pixel in each column, or in each row if it's taller than it's wide. A tie goes down or to the right, so it doesn't matter which end comes first.
-- **A dashed line** goes along a line's pixels from its first end, painting `dash` of them and then leaving `gap` of them as they were, however it slants. It always reaches its other end: the last pixel is painted even if it falls in a gap, so ten pixels with dashes of 3 and gaps of 2 are `###..###.#`. Its bounds are the plain line's.
+- **A dashed line** goes along a line's pixels from its first end, painting `dash` of them and then leaving `gap` of them as they were, however it slants. Its last pixel is painted even if it falls in a gap, which can make the last dash one pixel too long. With dashes of 3 and gaps of 2, ten pixels are `###..###.#`, and four are `####`. Its bounds are the plain line's.
 - **An ellipse** is an outline. It has the nearest pixel wherever the true curve crosses the middle of a column or a row, so a thin one reaches its tips. Whole radii never give a tie. If a radius is 0, it's a line or a single pixel.
 - **A solid ellipse** has, in each row, every pixel from the leftmost to the rightmost of the outline.
-- **A ring** is a solid ellipse without the pixels of a second one, its hole. The smallest hole removes one pixel, and the largest leaves nothing.
-- **A sector** is the part of a solid ellipse or a ring that's swept clockwise, as seen on the screen, from one direction to another. It includes the first and leaves out the second, and is empty if they point the same way. The centre pixel counts as lying in the direction (1, 0). A direction's length doesn't matter, and it isn't stretched to suit an oval.
+- **A ring** is a solid ellipse without the pixels of a second one, its hole. The smallest hole removes one pixel, and the largest leaves nothing. A thin ring on a flat oval may have breaks, so for a closed rim of one pixel, draw the outline with `draw_ellipse`.
+- **A sector** is the part of a solid ellipse or a ring that's swept clockwise, as seen on the screen, from one direction to another. It includes the first and leaves out the second. If they point the same way it's empty, so for a whole turn, draw the ring or the solid ellipse. The centre pixel counts as lying in the direction (1, 0). A direction's length doesn't matter, and it isn't stretched to suit an oval. A thin sector may have breaks, or be empty.
 - **A triangle** has, in each row, every pixel from the leftmost to the rightmost of the three lines between its corners. They can come in any order, coincide or be in line.
 
-A thin ring or sector may be in pieces, or empty. The bounds of a ring or a sector are always its outer ellipse's.
+The bounds of a ring or a sector are always its outer ellipse's.
 
 Other libraries break ties and round thin ellipses in other ways, so their pixels can differ.
 
@@ -65,11 +65,11 @@ These hold for every shape and patch that's accepted.
 - A draw paints exactly those of the whole shape's pixels that are in the patch, and leaves the rest of the buffer as it was, padding included. So a patch matches a full redraw. `fill` paints exactly the patch.
 - When a needle moves, you can clear just the union of its old and new bounds and draw the scene into that, as in the example. The whole buffer ends up as a full redraw would leave it. The needle can be any number of shapes of any kind, with any number under it and over it. Your program has to start from a full redraw, clear to the same color, and draw every shape in the same order each time, as laws/needle.stet does.
 - A plain line has both of its ends, and is the same from either. It has no gaps: each of its pixels is joined to both ends by pixels that touch at a side or a corner.
-- A dashed line has both of its ends, the plain line's bounds, and no pixel that the plain line lacks. Its lengths are counted in the line's own pixels, at any slant. Its last pixel is painted even in a gap, so the last dash can be one pixel too long.
+- A dashed line has both of its ends, the plain line's bounds, and no pixel that the plain line lacks. Its lengths are counted in the line's own pixels, at any slant.
 - An ellipse has its four tips, and no gaps: each of its pixels is joined to the tips of its quarter by pixels that touch. Paint can't leak out, since every path along rows and columns from the centre to beyond its bounds meets the outline. Whole radii never give a tie.
 - A solid ellipse has all of its outline. A triangle has every line between two of its corners, so it reaches its tip without a gap, and it's the same in any order of its corners.
-- A sector sweeps clockwise, with its first direction and without its second, whether that's less than half a turn, exactly half or more. It's empty if they point the same way.
-- Pieces fit, with no pixel missed and none shared. A ring and its hole make exactly the solid ellipse. Two or more sectors that follow one another once round make exactly the shape that they were cut from. One sector can't go all the way round.
+- A sector sweeps clockwise, with its first direction and without its second, whether that's less than half a turn, exactly half or more. One with no sweep has no pixels.
+- Pieces fit, with no pixel missed and none shared. A ring and its hole make exactly the solid ellipse. Two or more sectors that follow one another once round make exactly the shape that they were cut from.
 - `bounds()` is the smallest rectangle that holds every pixel of a plain or dashed line, an ellipse, a solid ellipse or a triangle. For a ring or a sector, it holds every pixel and is no larger than the outer ellipse's. `a.union(b)` is the smallest rectangle that holds both a and b. `buffer_size()` ends at the frame's last pixel, and is 0 for an empty frame.
 - No pixel depends on how a float rounds. Floats only make a first guess, which whole numbers confirm or correct.
 - Numbers are refused exactly when they're outside the limits above, and the `OutOfRange` names a number that's at fault, or the direction (0, 0).
