@@ -3,7 +3,7 @@ import patchdraw {
 }
 import random
 import ./jobs { Job }
-import ./pictures { Small, SmallRect, blank, frame_around }
+import ./pictures { Small, SmallRect, blank, frame_around, picture }
 import ./plain { dashed_line_in, inked, rects_in, whole_dashed_line }
 
 type ShortLength = Int where 1 <= it <= 20
@@ -58,8 +58,15 @@ test "a line that's shorter than its first dash is whole" {
 test "a dashed line reaches its last pixel, even if that falls in a gap" {
   expect picture_of(Line(0, 0, 9, 0), 3, 2) == "###..###.#"
   expect picture_of(Line(0, 0, 8, 0), 3, 2) == "###..####"
+  expect picture_of(Line(0, 0, 3, 0), 3, 2) == "####"
   expect picture_of(Line(9, 0, 0, 0), 3, 2) == "#.###..###"
   expect picture_of(Line(0, 3, 2, 0), 1, 1_000_000) == "..#\n...\n...\n#.."
+}
+
+test "a patch that has only the last gap gets the last pixel" {
+  patch = Patch(Rect(0, 0, 10, 1)).clip(Rect(8, 0, 10, 1))
+  job = Job.dashed_line(DashedLine(Line(0, 0, 9, 0), 3, 2))
+  expect picture(job.drawn(patch), patch.stride) == ".........#"
 }
 
 test "every short dashed line matches the whole one in every patch" {

@@ -1,7 +1,7 @@
 import patchdraw { Coordinate, Ellipse, OutOfRange, Patch, Rect, Ring, max_radius }
 import random
 import ./jobs { Job, picture_of_pieces }
-import ./pictures { Extent, Small, SmallRect, ink, paper }
+import ./pictures { Extent, Small, SmallRect, ink, paper, picture }
 import ./plain { frames_on, inked, rects_in, ring_in }
 
 fn round_ring(radius: Int, hole: Int) -> Job {
@@ -42,6 +42,35 @@ test "a thin ring of the largest size is exact" {
 
 test "the smallest hole removes one pixel" {
   expect round_ring(1, 0).picture_in(Rect(-1, -1, 2, 2)) == ".#.\n#.#\n.#."
+}
+
+test "a thin ring on a flat oval has breaks, which its outline closes" {
+  (screen, ring) = (Patch(Rect(-9, -3, 10, 4)), Ring(Ellipse(0, 0, 9, 3), 8, 2))
+  expect Job.ring(ring).picture_in(screen.frame) == """
+    .....#########.....
+    ..##...........##..
+    .#...............#.
+    #.................#
+    .#...............#.
+    ..##...........##..
+    .....#########.....
+    """
+
+  var pixels = Job.ring(ring).drawn(screen)
+  screen.draw_ellipse(edit pixels, ring.outer, ink)
+  expect picture(pixels, screen.stride) == """
+    .....#########.....
+    ..###.........###..
+    .#...............#.
+    #.................#
+    .#...............#.
+    ..###.........###..
+    .....#########.....
+    """
+}
+
+test "a flattened ring is a line without its middle" {
+  expect Job.ring(Ring(Ellipse(0, 0, 4, 0), 1, 0)).picture_in(Rect(-4, 0, 5, 1)) == "###...###"
 }
 
 test "a rim has none of the pinholes that its circles leave" {

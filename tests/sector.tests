@@ -46,6 +46,33 @@ test "a sector has its first direction and not its second, and the centre lies a
     """
 }
 
+test "two half turns share out the centre's row" {
+  circle = Ellipse(0, 0, 2, 2)
+  pieces = [
+    Job.sector(Sector.of_ellipse(circle, (1, 0), (-1, 0))),
+    Job.sector(Sector.of_ellipse(circle, (-1, 0), (1, 0))),
+  ]
+
+  expect picture_of_pieces(pieces, Rect(-2, -2, 3, 3)) == """
+    .bbb.
+    bbbbb
+    bbaaa
+    aaaaa
+    .aaa.
+    """
+}
+
+test "a sector that's a hair short of a whole turn has all of a small circle" {
+  sector = Sector.of_ellipse(Ellipse(0, 0, 2, 2), (1, 0), (1_000_000_000, -1))
+  expect Job.sector(sector).picture_in(Rect(-2, -2, 3, 3)) == """
+    .###.
+    #####
+    #####
+    #####
+    .###.
+    """
+}
+
 test "a sector of a ring leaves out the hole" {
   sector = Sector.of_ring(Ring(Ellipse(0, 0, 4, 4), 2, 2), (0, -1), (1, 0))
   expect Job.sector(sector).picture_in(Rect(-4, -4, 5, 1)) == """

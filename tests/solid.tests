@@ -23,6 +23,19 @@ test "a solid ellipse has each row of its outline, from end to end" {
     """
 }
 
+test "a solid ellipse may go beyond the coordinate range, so long as its centre doesn't" {
+  ellipse = Ellipse(1_000_000_000, 1_000_000_000, 3, 2)
+  expect ellipse.bounds() == Rect(999_999_997, 999_999_998, 1_000_000_004, 1_000_000_003)
+
+  frame = Rect(999_999_997, 999_999_997, 1_000_000_001, 1_000_000_001)
+  expect Job.solid_ellipse(ellipse).picture_in(frame) == """
+    ....
+    ..##
+    ####
+    ####
+    """
+}
+
 test "every small solid ellipse matches the slow way in every patch" {
   screen = Patch(Rect(-2, -2, 5, 5), stride: 9)
   ellipse = Ellipse(0, 0, each(0..=5), each(0..=5))

@@ -38,6 +38,15 @@ test "a triangle whose corners coincide is a line or a single pixel" {
     == Job.line(Line(0, 0, x, y)).drawn(screen)
 }
 
+test "a triangle's corners can be in line" {
+  expect Job.triangle(Triangle(0, 0, 2, 1, 6, 3)).picture_in(Rect(0, 0, 7, 4)) == """
+    #......
+    .##....
+    ...##..
+    .....##
+    """
+}
+
 test "every small triangle matches the slow way" {
   screen = Patch(Rect(-4, -4, 5, 5))
   (x1, y1) = (each(-3..=3), each(-3..=3))
