@@ -3,7 +3,8 @@ import patchdraw {
 }
 import random
 import ./jobs { Job }
-import ./pictures { Small, SmallRect, blank, frame_around, picture }
+import ./pictures { blank, picture }
+import ./places { Small, SmallRect, frame_along, padded_screen }
 import ./plain { dashed_line_in, inked, rects_in, whole_dashed_line }
 
 type ShortLength = Int where 1 <= it <= 20
@@ -87,7 +88,7 @@ test "any patch matches the whole dashed line" (
   gap: ShortLength,
   clip: SmallRect,
 ) {
-  screen = Patch(Rect(-30, -25, 30, 35), stride: 64)
+  screen = padded_screen()
   dashed = DashedLine(Line(from.0, from.1, to.0, to.1), dash, gap)
   expect Job.dashed_line(dashed).drawn(screen.clip(clip.rect()))
     == inked(screen, clip.rect(), whole_dashed_line(dashed))
@@ -105,7 +106,7 @@ fn check_tiles_along(dashed: DashedLine) {
   }
 
   for steps in places {
-    frame = frame_around(line.x0 + width * steps / length, line.y0 + height * steps / length)
+    frame = frame_along(line, steps, length)
     points = dashed_line_in(frame, dashed)
     expect not points.is_empty()
     expect Job.dashed_line(dashed).drawn(Patch(frame)) == inked(Patch(frame), frame, points)

@@ -1,7 +1,8 @@
 import patchdraw { Color, Coordinate, Ellipse, Patch, Radius, Rect, max_coordinate, max_radius }
 import random
-import ./pictures { Extent, Small, SmallRect, blank, frame_around, ink, picture }
-import ./plain { inked, is_on_ellipse, nearest_height, points_in, rects_in, whole_ellipse }
+import ./pictures { blank, ink, picture }
+import ./places { Extent, NearTie, Small, SmallRect, frames_on, near_ties, padded_screen }
+import ./plain { inked, is_on_ellipse, points_in, rects_in, whole_ellipse }
 
 fn drawn(patch: Patch, ellipse: Ellipse) -> List<Color> {
   var pixels = blank(patch)
@@ -65,7 +66,7 @@ test "any patch matches the whole ellipse" (
   radii: (Extent, Extent),
   clip: SmallRect,
 ) {
-  screen = Patch(Rect(-30, -25, 30, 35), stride: 64)
+  screen = padded_screen()
   ellipse = Ellipse(centre.0, centre.1, radii.0, radii.1)
   expect drawn(screen.clip(clip.rect()), ellipse)
     == inked(screen, clip.rect(), whole_ellipse(ellipse))
@@ -119,41 +120,28 @@ test "an outline is one piece that joins its four tips, and paint can't leak out
   expect not flood(screen.frame, (a + 1, 0), false, (x, y) => piece.has((x, y))).has((0, 0))
 }
 
-// Checks tiles at an ellipse's tips, and at places between them in one quarter.
-fn check_tiles_around(ellipse: Ellipse, x_side: Int, y_side: Int) {
-  (a, b) = (ellipse.x_radius, ellipse.y_radius)
-  for share in [0, 500, 707, 866, 1000] {
-    (u, v) = (a * share / 1000, b * share / 1000)
-    for (across, down) in [(u, nearest_height(a, b, u)), (nearest_height(b, a, v), v)] {
-      (x, y) = (ellipse.x + x_side * across, ellipse.y + y_side * down)
-      if Coordinate.of(x) is none or Coordinate.of(y) is none { continue }
-      tile = Patch(frame_around(x, y))
-      points = points_in(tile.frame).filter(((column, row)) => is_on_ellipse(ellipse, column, row))
-      expect not points.is_empty()
-      expect drawn(tile, ellipse) == inked(tile, tile.frame, points)
-    }
+fn check_tiles_around(ellipse: Ellipse) {
+  for frame in frames_on(ellipse) {
+    points = points_in(frame).filter(((x, y)) => is_on_ellipse(ellipse, x, y))
+    expect not points.is_empty()
+    expect drawn(Patch(frame), ellipse) == inked(Patch(frame), frame, points)
   }
 }
 
 test "a tile of a huge ellipse is exact" (seed: u64, x: Coordinate, y: Coordinate) {
   var rng = random.new(seed)
   radii: List<Radius> = List.filled_by(2, _ => rng.below((max_radius >> rng.below(16)) + 1))
-  check_tiles_around(Ellipse(x, y, radii[0], radii[1]), 2 * rng.below(2) - 1, 2 * rng.below(2) - 1)
+  check_tiles_around(Ellipse(x, y, radii[0], radii[1]))
 }
 
 test "a tile of the largest and thinnest ellipses is exact, at the range's corners" {
   radii = [0, 1, 2, 707, max_radius - 1, max_radius]
-  (x_side, y_side) = (each(-1, 1), each(-1, 1))
-  ellipse = Ellipse(-x_side * max_coordinate, -y_side * max_coordinate, each(radii), each(radii))
-  check_tiles_around(ellipse, x_side, y_side)
+  edges = [-max_coordinate, max_coordinate]
+  check_tiles_around(Ellipse(each(edges), each(edges), each(radii), each(radii)))
 }
 
-// In these columns the curve is so near half way between two pixels that F64 picks the wrong one.
 test "a tile is exact where floats can't tell where the outline enters it" {
-  (a, b, u) =
-    each((397_780, 330_411, 126_910), (344_811, 250_209, 240_587), (447_226, 341_814, 109_353))
-
-  v = nearest_height(a, b, u)
+  NearTie { a, b, u, v } = each(near_ties())
   (ellipse, frame) = each(
     (Ellipse(0, 0, a, b), Rect(u, v - 3, u + 4, v + 4)),
     (Ellipse(0, 0, b, a), Rect(v - 3, u - 3, v + 4, u + 1)),

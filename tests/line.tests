@@ -1,6 +1,7 @@
 import patchdraw { Color, Line, Patch, Rect, max_coordinate }
 import random
-import ./pictures { Small, SmallRect, blank, frame_around, ink, picture }
+import ./pictures { blank, ink, picture }
+import ./places { Small, SmallRect, frame_along, padded_screen }
 import ./plain { inked, is_on_line, points_in, rects_in, whole_line }
 
 fn drawn(patch: Patch, line: Line) -> List<Color> {
@@ -51,7 +52,7 @@ test "a line that's wholly in the patch matches the whole line" {
 }
 
 test "any patch matches the whole line" (from: (Small, Small), to: (i8, i8), clip: SmallRect) {
-  screen = Patch(Rect(-30, -25, 30, 35), stride: 64)
+  screen = padded_screen()
   line = Line(from.0, from.1, to.0, to.1)
   expect drawn(screen.clip(clip.rect()), line) == inked(screen, clip.rect(), whole_line(line))
 }
@@ -59,9 +60,7 @@ test "any patch matches the whole line" (from: (Small, Small), to: (i8, i8), cli
 // Checks a tile at each end of the line, and at some places along it.
 fn check_tiles_along(line: Line) {
   for share in [0, 1, 333_333, 500_000, 876_543, 1_000_000] {
-    x = line.x0 + (line.x1 - line.x0) * share / 1_000_000
-    y = line.y0 + (line.y1 - line.y0) * share / 1_000_000
-    tile = Patch(frame_around(x, y))
+    tile = Patch(frame_along(line, share, 1_000_000))
     points = points_in(tile.frame).filter(((column, row)) => is_on_line(line, column, row))
     expect not points.is_empty()
     expect drawn(tile, line) == inked(tile, tile.frame, points)

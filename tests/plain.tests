@@ -1,8 +1,8 @@
 // The slow way: these versions know nothing of patches, and share no code with the package.
 import patchdraw {
-  Color, Coordinate, DashedLine, Direction, Ellipse, Line, Patch, Rect, Ring, Sector, Triangle,
+  Color, DashedLine, Direction, Ellipse, Line, Patch, Rect, Ring, Sector, Triangle,
 }
-import ./pictures { blank, frame_around, ink }
+import ./pictures { blank, ink }
 
 // Returns every pixel of a line, by the textbook's Bresenham loop from one end to the other.
 pub fn whole_line(line: Line) -> List<(Int, Int)> {
@@ -106,22 +106,6 @@ pub fn nearest_height(a: Int, b: Int, x: Int) -> Int {
   }
 
   low
-}
-
-// Returns small frames on an outline, at its tips and between them, but none that's out of range.
-pub fn frames_on(ellipse: Ellipse) -> List<Rect> {
-  (a, b) = (ellipse.x_radius, ellipse.y_radius)
-  var frames = List<Rect>()
-  for share in [-1000, -866, -500, 0, 707, 999, 1000] {
-    across = a * share / 1000
-    for side in [-1, 1] {
-      (x, y) = (ellipse.x + across, ellipse.y + side * nearest_height(a, b, across))
-      if Coordinate.of(x) is none or Coordinate.of(y) is none { continue }
-      frames.push_unique(frame_around(x, y))
-    }
-  }
-
-  frames
 }
 
 // Returns every pixel from the leftmost to the rightmost of the given ones, in each row.

@@ -1,8 +1,9 @@
 import patchdraw { Coordinate, Ellipse, OutOfRange, Patch, Rect, Ring, max_radius }
 import random
 import ./jobs { Job, picture_of_pieces }
-import ./pictures { Extent, Small, SmallRect, ink, paper, picture }
-import ./plain { frames_on, inked, rects_in, ring_in }
+import ./pictures { ink, paper, picture }
+import ./places { Extent, Small, SmallRect, frames_on, padded_screen }
+import ./plain { inked, rects_in, ring_in }
 
 fn round_ring(radius: Int, hole: Int) -> Job {
   :ring(Ring(Ellipse(0, 0, radius, radius), hole, hole))
@@ -102,7 +103,7 @@ test "any patch of a ring matches the slow way" (
   b: (Extent, Extent),
   clip: SmallRect,
 ) {
-  screen = Patch(Rect(-30, -25, 30, 35), stride: 64)
+  screen = padded_screen()
   outer = Ellipse(centre.0, centre.1, max(a.0, a.1), max(b.0, b.1))
   ring = Ring(outer, min(a.0, a.1), min(b.0, b.1))
   expect ring.bounds() == outer.bounds()

@@ -3,7 +3,8 @@ import patchdraw {
 }
 import random
 import ./jobs { Job, picture_of_pieces }
-import ./pictures { Extent, Small, SmallRect, frame_around, ink }
+import ./pictures { ink }
+import ./places { Extent, Small, SmallRect, frame_around, padded_screen }
 import ./plain { inked, nearest_height, sector_in }
 
 // These go once round, clockwise.
@@ -143,7 +144,7 @@ test "any patch of a sector matches the slow way" (
   to: (Coordinate, Coordinate),
   clip: SmallRect,
 ) {
-  patch = Patch(Rect(-30, -25, 30, 35), stride: 64).clip(clip.rect())
+  patch = padded_screen().clip(clip.rect())
   outer = Ellipse(centre.0, centre.1, radii.0, radii.1)
   if from == (0, 0) or to == (0, 0) {
     expect Sector.of_ellipse(outer, from, to) fails :no_direction

@@ -1,10 +1,8 @@
 import patchdraw { Coordinate, Ellipse, Patch, Rect, max_coordinate, max_radius }
 import random
 import ./jobs { Job }
-import ./pictures { Extent, Small, SmallRect }
-import ./plain {
-  filled_in, frames_on, inked, nearest_height, rects_in, solid_ellipse_in, whole_ellipse,
-}
+import ./places { Extent, NearTie, Small, SmallRect, frames_on, near_ties, padded_screen }
+import ./plain { filled_in, inked, rects_in, solid_ellipse_in, whole_ellipse }
 
 fn check(patch: Patch, ellipse: Ellipse) {
   expect Job.solid_ellipse(ellipse).drawn(patch)
@@ -50,7 +48,7 @@ test "any patch of a solid ellipse matches the whole outline, filled in" (
   radii: (Extent, Extent),
   clip: SmallRect,
 ) {
-  screen = Patch(Rect(-30, -25, 30, 35), stride: 64)
+  screen = padded_screen()
   ellipse = Ellipse(centre.0, centre.1, radii.0, radii.1)
   expect Job.solid_ellipse(ellipse).drawn(screen.clip(clip.rect()))
     == inked(screen, clip.rect(), filled_in(whole_ellipse(ellipse)))
@@ -70,11 +68,7 @@ test "a tile of the largest and thinnest solid ellipses is exact, at the range's
   for frame in frames_on(ellipse) { check(Patch(frame), ellipse) }
 }
 
-// In these rows the curve is so near half way between two pixels that F64 picks the wrong one.
 test "a solid ellipse is exact where floats can't tell where a row ends" {
-  (b, a, v) =
-    each((397_780, 330_411, 126_910), (344_811, 250_209, 240_587), (447_226, 341_814, 109_353))
-
-  u = nearest_height(b, a, v)
-  check(Patch(Rect(u - 3, v - 3, u + 4, v + 4)), Ellipse(0, 0, a, b))
+  NearTie { a, b, u, v } = each(near_ties())
+  check(Patch(Rect(v - 3, u - 3, v + 4, u + 4)), Ellipse(0, 0, b, a))
 }

@@ -1,7 +1,7 @@
 import patchdraw { Line, Patch, Rect, Triangle, max_coordinate }
 import random
 import ./jobs { Job }
-import ./pictures { Small, SmallRect, frame_around }
+import ./places { Small, SmallRect, frame_along, padded_screen }
 import ./plain { inked, points_in, rects_in, sides_of, triangle_in, whole_triangle }
 
 test "a triangle has each row of its three lines from end to end, in any order" {
@@ -72,7 +72,7 @@ test "any patch matches the whole triangle" (
   r: (i8, i8),
   clip: SmallRect,
 ) {
-  screen = Patch(Rect(-30, -25, 30, 35), stride: 64)
+  screen = padded_screen()
   triangle = Triangle(p.0, p.1, q.0, q.1, r.0, r.1)
   expect Job.triangle(triangle).drawn(screen.clip(clip.rect()))
     == inked(screen, clip.rect(), whole_triangle(triangle))
@@ -82,9 +82,7 @@ test "any patch matches the whole triangle" (
 fn check_tiles_around(triangle: Triangle) {
   for side in sides_of(triangle) {
     for share in [0, 333_333, 500_000] {
-      x = side.x0 + (side.x1 - side.x0) * share / 1_000_000
-      y = side.y0 + (side.y1 - side.y0) * share / 1_000_000
-      tile = Patch(frame_around(x, y))
+      tile = Patch(frame_along(side, share, 1_000_000))
       points = triangle_in(tile.frame, triangle)
       expect not points.is_empty()
       expect Job.triangle(triangle).drawn(tile) == inked(tile, tile.frame, points)

@@ -10,8 +10,9 @@ import random
 import sim
 import tasks
 import ./jobs { Job }
-import ./pictures { blank, frame_around, ink }
-import ./plain { frames_on, nearest_height }
+import ./pictures { blank, ink }
+import ./places { NearTie, frame_around, frames_on, near_ties }
+import ./plain { nearest_height }
 
 // Every plain line and outline here takes less than half of these. A step along a shape is about 8
 // units. A solid shape takes about 10 for a pixel, and up to 30 for a row.
@@ -51,22 +52,15 @@ test "a draw that does more work than it's allowed is noticed" {
 
 test "a tile of a round, thin or flattened ellipse is quick, at its tips and between them" {
   radii = [0, 1, 2, 30, 707, max_radius]
-  (a, b) = (each(radii), each(radii))
-  (x_side, y_side) = each((1, 1), (-1, 1), (1, -1), (-1, -1))
-  job = Job.ellipse(Ellipse(0, 0, a, b))
-  for share in [0, 707, 866, 1000] {
-    (u, v) = (a * share / 1000, b * share / 1000)
-    for (across, down) in [(u, nearest_height(a, b, u)), (nearest_height(b, a, v), v)] {
-      tile = Patch(frame_around(x_side * across, y_side * down))
-      pixel_count = painted(tile, job)
-      expect pixel_count > 0 and is_quick(tile, job, pixel_count)
-    }
+  ellipse = Ellipse(0, 0, each(radii), each(radii))
+  for frame in frames_on(ellipse) {
+    pixel_count = painted(Patch(frame), :ellipse(ellipse))
+    expect pixel_count > 0 and is_quick(Patch(frame), :ellipse(ellipse), pixel_count)
   }
 }
 
 test "a tile is quick where floats can't tell where the outline enters it" {
-  (a, b, u) = (397_780, 330_411, 126_910)
-  v = nearest_height(a, b, u)
+  NearTie { a, b, u, v } = each(near_ties())
   (ellipse, x, y) = each((Ellipse(0, 0, a, b), u, v), (Ellipse(0, 0, b, a), v, u))
   expect is_quick(Patch(Rect(x, y, x + 1, y + 1)), :ellipse(ellipse), 1)
 }
