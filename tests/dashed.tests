@@ -2,27 +2,28 @@ import patchdraw {
   Color, DashedLine, Line, OutOfRange, Patch, Rect, max_coordinate, max_dash_length,
 }
 import random
+import ./checks { check_every_patch, check_patch, check_tile, picture_of }
 import ./jobs { Job }
 import ./pictures { blank, picture }
 import ./places { Small, SmallRect, frame_along, padded_screen }
-import ./plain { dashed_line_in, inked, rects_in, whole_dashed_line }
+import ./plain { whole_dashed_line }
 
 type ShortLength = Int where 1 <= it <= 20
 
-fn picture_of(line: Line, dash: Int, gap: Int) -> Text {
+fn dashes_on(line: Line, dash: Int, gap: Int) -> Text {
   dashed = DashedLine(line, dash, gap)
   expect dashed.bounds() == line.bounds()
-  Job.dashed_line(dashed).picture_in(dashed.bounds())
+  picture_of(:dashed_line(dashed))
 }
 
 test "dashes and gaps take turns, from the line's first end" {
-  expect picture_of(Line(0, 0, 12, 0), 3, 2) == "###..###..###"
-  expect picture_of(Line(0, 0, 11, 0), 3, 2) == "###..###..##"
-  expect picture_of(Line(11, 0, 0, 0), 3, 2) == "##..###..###"
+  expect dashes_on(Line(0, 0, 12, 0), 3, 2) == "###..###..###"
+  expect dashes_on(Line(0, 0, 11, 0), 3, 2) == "###..###..##"
+  expect dashes_on(Line(11, 0, 0, 0), 3, 2) == "##..###..###"
 }
 
 test "the lengths are counted in the line's own pixels, however it slants" {
-  expect picture_of(Line(0, 0, 10, 5), 2, 1) == """
+  expect dashes_on(Line(0, 0, 10, 5), 2, 1) == """
     #..........
     .#.........
     ...##......
@@ -31,7 +32,7 @@ test "the lengths are counted in the line's own pixels, however it slants" {
     .........##
     """
 
-  expect picture_of(Line(2, 6, 0, 0), 1, 2) == """
+  expect dashes_on(Line(2, 6, 0, 0), 1, 2) == """
     #..
     ...
     ...
@@ -52,16 +53,16 @@ test "what's underneath shows through a gap" {
 }
 
 test "a line that's shorter than its first dash is whole" {
-  expect picture_of(Line(0, 0, 3, 3), 1_000_000, 1_000_000) == "#...\n.#..\n..#.\n...#"
-  expect picture_of(Line(5, 5, 5, 5), 1_000_000, 1_000_000) == "#"
+  expect dashes_on(Line(0, 0, 3, 3), 1_000_000, 1_000_000) == "#...\n.#..\n..#.\n...#"
+  expect dashes_on(Line(5, 5, 5, 5), 1_000_000, 1_000_000) == "#"
 }
 
 test "a dashed line reaches its last pixel, even if that falls in a gap" {
-  expect picture_of(Line(0, 0, 9, 0), 3, 2) == "###..###.#"
-  expect picture_of(Line(0, 0, 8, 0), 3, 2) == "###..####"
-  expect picture_of(Line(0, 0, 3, 0), 3, 2) == "####"
-  expect picture_of(Line(9, 0, 0, 0), 3, 2) == "#.###..###"
-  expect picture_of(Line(0, 3, 2, 0), 1, 1_000_000) == "..#\n...\n...\n#.."
+  expect dashes_on(Line(0, 0, 9, 0), 3, 2) == "###..###.#"
+  expect dashes_on(Line(0, 0, 8, 0), 3, 2) == "###..####"
+  expect dashes_on(Line(0, 0, 3, 0), 3, 2) == "####"
+  expect dashes_on(Line(9, 0, 0, 0), 3, 2) == "#.###..###"
+  expect dashes_on(Line(0, 3, 2, 0), 1, 1_000_000) == "..#\n...\n...\n#.."
 }
 
 test "a patch that has only the last gap gets the last pixel" {
@@ -75,10 +76,7 @@ test "every short dashed line matches the whole one in every patch" {
   line = Line(each(-2, 0), each(1, 4), each(-2..5), each(-3..4))
   (dash, gap) = each((1, 1), (2, 1), (1, 3), (3, 2))
   dashed = DashedLine(line, dash, gap)
-  points = whole_dashed_line(dashed)
-  for clip in rects_in(screen.frame) {
-    expect Job.dashed_line(dashed).drawn(screen.clip(clip)) == inked(screen, clip, points)
-  }
+  check_every_patch(:dashed_line(dashed), screen, whole_dashed_line(dashed))
 }
 
 test "any patch matches the whole dashed line" (
@@ -88,10 +86,8 @@ test "any patch matches the whole dashed line" (
   gap: ShortLength,
   clip: SmallRect,
 ) {
-  screen = padded_screen()
   dashed = DashedLine(Line(from.0, from.1, to.0, to.1), dash, gap)
-  expect Job.dashed_line(dashed).drawn(screen.clip(clip.rect()))
-    == inked(screen, clip.rect(), whole_dashed_line(dashed))
+  check_patch(:dashed_line(dashed), padded_screen(), clip.rect(), whole_dashed_line(dashed))
 }
 
 // Checks a tile at each end of the line, and at each end of some dashes along it.
@@ -106,10 +102,7 @@ fn check_tiles_along(dashed: DashedLine) {
   }
 
   for steps in places {
-    frame = frame_along(line, steps, length)
-    points = dashed_line_in(frame, dashed)
-    expect not points.is_empty()
-    expect Job.dashed_line(dashed).drawn(Patch(frame)) == inked(Patch(frame), frame, points)
+    check_tile(:dashed_line(dashed), frame_along(line, steps, length))
   }
 }
 

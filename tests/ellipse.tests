@@ -1,23 +1,15 @@
-import patchdraw { Color, Coordinate, Ellipse, Patch, Radius, Rect, max_coordinate, max_radius }
+import patchdraw { Coordinate, Ellipse, Patch, Radius, Rect, max_coordinate, max_radius }
 import random
-import ./pictures { blank, ink, picture }
+import ./checks { check_every_patch, check_patch, check_tile, picture_of }
+import ./jobs { Job }
+import ./pictures { blank, ink }
 import ./places { Extent, NearTie, Small, SmallRect, frames_on, near_ties, padded_screen }
-import ./plain { inked, is_on_ellipse, points_in, rects_in, whole_ellipse }
+import ./plain { inked, points_in, whole_ellipse }
 
-fn drawn(patch: Patch, ellipse: Ellipse) -> List<Color> {
-  var pixels = blank(patch)
-  patch.draw_ellipse(edit pixels, ellipse, ink)
-  pixels
-}
-
-fn picture_of(x_radius: Int, y_radius: Int) -> Text {
-  ellipse = Ellipse(7, -3, x_radius, y_radius)
-  screen = Patch(ellipse.bounds())
-  picture(drawn(screen, ellipse), screen.stride)
-}
+fn outline(x_radius: Int, y_radius: Int) -> Job { :ellipse(Ellipse(7, -3, x_radius, y_radius)) }
 
 test "an ellipse has the pixel nearest to it in each column and each row" {
-  expect picture_of(5, 3) == """
+  expect picture_of(outline(5, 3)) == """
     ...#####...
     .##.....##.
     #.........#
@@ -29,7 +21,7 @@ test "an ellipse has the pixel nearest to it in each column and each row" {
 }
 
 test "a thin ellipse reaches its tips" {
-  expect picture_of(10, 1) == """
+  expect picture_of(outline(10, 1)) == """
     ..#################..
     ##.................##
     ..#################..
@@ -37,18 +29,15 @@ test "a thin ellipse reaches its tips" {
 }
 
 test "a flattened ellipse is a line or a single pixel" {
-  expect picture_of(2, 0) == "#####"
-  expect picture_of(0, 1) == "#\n#\n#"
-  expect picture_of(0, 0) == "#"
+  expect picture_of(outline(2, 0)) == "#####"
+  expect picture_of(outline(0, 1)) == "#\n#\n#"
+  expect picture_of(outline(0, 0)) == "#"
 }
 
 test "every small ellipse matches the whole ellipse in every patch" {
   screen = Patch(Rect(-2, -2, 6, 6), stride: 9)
   ellipse = Ellipse(0, 0, each(0..=6), each(0..=6))
-  points = whole_ellipse(ellipse)
-  for clip in rects_in(screen.frame) {
-    expect drawn(screen.clip(clip), ellipse) == inked(screen, clip, points)
-  }
+  check_every_patch(:ellipse(ellipse), screen, whole_ellipse(ellipse))
 }
 
 test "an ellipse that just fits in the patch, or just doesn't, matches the whole ellipse" {
@@ -58,7 +47,7 @@ test "an ellipse that just fits in the patch, or just doesn't, matches the whole
   Rect { left, top, right, bottom } = ellipse.bounds()
   [l, t, r, b] = each([0, 0, 0, 0], [1, 0, 0, 0], [0, 1, 0, 0], [0, 0, 1, 0], [0, 0, 0, 1])
   clip = Rect(left + l, top + t, right - r, bottom - b)
-  expect drawn(screen.clip(clip), ellipse) == inked(screen, clip, whole_ellipse(ellipse))
+  check_patch(:ellipse(ellipse), screen, clip, whole_ellipse(ellipse))
 }
 
 test "any patch matches the whole ellipse" (
@@ -66,10 +55,8 @@ test "any patch matches the whole ellipse" (
   radii: (Extent, Extent),
   clip: SmallRect,
 ) {
-  screen = padded_screen()
   ellipse = Ellipse(centre.0, centre.1, radii.0, radii.1)
-  expect drawn(screen.clip(clip.rect()), ellipse)
-    == inked(screen, clip.rect(), whole_ellipse(ellipse))
+  check_patch(:ellipse(ellipse), padded_screen(), clip.rect(), whole_ellipse(ellipse))
 }
 
 test "tiles join without a seam" {
@@ -113,31 +100,25 @@ test "an outline is one piece that joins its four tips, and paint can't leak out
   radii = [0, 1, 2, 3, 4, 7, 18, 40]
   (a, b) = (each(radii), each(radii))
   screen = Patch(Rect(-a - 1, -b - 1, a + 2, b + 2))
-  pixels = drawn(screen, Ellipse(0, 0, a, b))
+  pixels = Job.ellipse(Ellipse(0, 0, a, b)).drawn(screen)
   piece = flood(screen.frame, (a, 0), true, (x, y) => pixels[screen.index_of(x, y)] != ink)
   expect piece.size == pixels.count(pixel => pixel == ink)
   expect [(-a, 0), (0, b), (0, -b)].all(tip => piece.has(tip))
   expect not flood(screen.frame, (a + 1, 0), false, (x, y) => piece.has((x, y))).has((0, 0))
 }
 
-fn check_tiles_around(ellipse: Ellipse) {
-  for frame in frames_on(ellipse) {
-    points = points_in(frame).filter(((x, y)) => is_on_ellipse(ellipse, x, y))
-    expect not points.is_empty()
-    expect drawn(Patch(frame), ellipse) == inked(Patch(frame), frame, points)
-  }
-}
-
 test "a tile of a huge ellipse is exact" (seed: u64, x: Coordinate, y: Coordinate) {
   var rng = random.new(seed)
   radii: List<Radius> = List.filled_by(2, _ => rng.below((max_radius >> rng.below(16)) + 1))
-  check_tiles_around(Ellipse(x, y, radii[0], radii[1]))
+  ellipse = Ellipse(x, y, radii[0], radii[1])
+  for frame in frames_on(ellipse) { check_tile(:ellipse(ellipse), frame) }
 }
 
 test "a tile of the largest and thinnest ellipses is exact, at the range's corners" {
   radii = [0, 1, 2, 707, max_radius - 1, max_radius]
   edges = [-max_coordinate, max_coordinate]
-  check_tiles_around(Ellipse(each(edges), each(edges), each(radii), each(radii)))
+  ellipse = Ellipse(each(edges), each(edges), each(radii), each(radii))
+  for frame in frames_on(ellipse) { check_tile(:ellipse(ellipse), frame) }
 }
 
 test "a tile is exact where floats can't tell where the outline enters it" {
@@ -147,9 +128,7 @@ test "a tile is exact where floats can't tell where the outline enters it" {
     (Ellipse(0, 0, b, a), Rect(v - 3, u - 3, v + 4, u + 1)),
   )
 
-  tile = Patch(frame)
-  points = points_in(frame).filter(((x, y)) => is_on_ellipse(ellipse, x, y))
-  expect drawn(tile, ellipse) == inked(tile, frame, points)
+  check_tile(:ellipse(ellipse), frame)
 }
 
 test "a centre or a radius that's out of range is refused" {

@@ -1,7 +1,6 @@
 // The package's ways to paint, as one value, for tests that treat them all alike.
 import patchdraw { Color, DashedLine, Ellipse, Line, Patch, Rect, Ring, Sector, Triangle }
-import ./pictures { blank, ink, picture }
-import ./plain { points_in }
+import ./pictures { blank, ink }
 
 pub type Job =
   | fill
@@ -26,34 +25,22 @@ pub fn Job.paint(self, patch: Patch, edit pixels: [Color]) {
   }
 }
 
+// A fill has no edges of its own.
+pub fn Job.bounds(self) -> Rect {
+  match self {
+    :fill => Rect(Int.min_value(), Int.min_value(), Int.max_value(), Int.max_value())
+    :line(line) => line.bounds()
+    :dashed_line(dashed) => dashed.bounds()
+    :ellipse(ellipse) | :solid_ellipse(ellipse) => ellipse.bounds()
+    :ring(ring) => ring.bounds()
+    :sector(sector) => sector.bounds()
+    :triangle(triangle) => triangle.bounds()
+  }
+}
+
 // Returns what the job makes of a blank buffer.
 pub fn Job.drawn(self, patch: Patch) -> List<Color> {
   var pixels = blank(patch)
   @paint(patch, edit pixels)
   pixels
-}
-
-// Returns a frame's picture, which has to be the same when it's drawn one pixel's patch at a time.
-pub fn Job.picture_in(self, frame: Rect) -> Text {
-  screen = Patch(frame)
-  var pixels = blank(screen)
-  for (x, y) in points_in(frame) { @paint(screen.clip(Rect(x, y, x + 1, y + 1)), edit pixels) }
-  expect pixels == @drawn(screen)
-  picture(pixels, screen.stride)
-}
-
-// Returns a picture with `a` for the first piece, `b` for the second and so on. No two may share a
-// pixel, so the order that they're drawn in can't matter.
-pub fn picture_of_pieces(pieces: [Job], frame: Rect) -> Text {
-  screen = Patch(frame)
-  var letters = picture(blank(screen), screen.stride).into_bytes()
-  for position, piece in pieces {
-    for at, mark in piece.picture_in(frame).bytes {
-      if mark != '#' { continue }
-      expect letters[at] == '.'
-      letters[at] = 'a' + u8(position)
-    }
-  }
-
-  letters.utf8_lossy()
 }

@@ -1,22 +1,11 @@
-import patchdraw { Color, Line, Patch, Rect, max_coordinate }
+import patchdraw { Line, Patch, Rect, max_coordinate }
 import random
-import ./pictures { blank, ink, picture }
+import ./checks { check_every_patch, check_patch, check_tile, picture_of }
 import ./places { Small, SmallRect, frame_along, padded_screen }
-import ./plain { inked, is_on_line, points_in, rects_in, whole_line }
-
-fn drawn(patch: Patch, line: Line) -> List<Color> {
-  var pixels = blank(patch)
-  patch.draw_line(edit pixels, line, ink)
-  pixels
-}
-
-fn picture_of(line: Line) -> Text {
-  screen = Patch(line.bounds())
-  picture(drawn(screen, line), screen.stride)
-}
+import ./plain { whole_line }
 
 test "a line has the pixel nearest to it in each column, and both ends" {
-  expect picture_of(Line(0, 0, 7, 2)) == """
+  expect picture_of(:line(Line(0, 0, 7, 2))) == """
     ##......
     ..####..
     ......##
@@ -24,46 +13,39 @@ test "a line has the pixel nearest to it in each column, and both ends" {
 }
 
 test "a tie goes down or to the right, whichever end comes first" {
-  expect picture_of(each(Line(0, 0, 2, 1), Line(2, 1, 0, 0))) == "#..\n.##"
-  expect picture_of(each(Line(0, 1, 2, 0), Line(2, 0, 0, 1))) == "..#\n##."
-  expect picture_of(each(Line(0, 0, 1, 2), Line(1, 2, 0, 0))) == "#.\n.#\n.#"
-  expect picture_of(each(Line(1, 0, 0, 2), Line(0, 2, 1, 0))) == ".#\n.#\n#."
+  expect picture_of(:line(each(Line(0, 0, 2, 1), Line(2, 1, 0, 0)))) == "#..\n.##"
+  expect picture_of(:line(each(Line(0, 1, 2, 0), Line(2, 0, 0, 1)))) == "..#\n##."
+  expect picture_of(:line(each(Line(0, 0, 1, 2), Line(1, 2, 0, 0)))) == "#.\n.#\n.#"
+  expect picture_of(:line(each(Line(1, 0, 0, 2), Line(0, 2, 1, 0)))) == ".#\n.#\n#."
 }
 
 test "a line can be level, upright or a single pixel" {
-  expect picture_of(Line(5, -1, 3, -1)) == "###"
-  expect picture_of(Line(5, 1, 5, -1)) == "#\n#\n#"
-  expect picture_of(Line(5, 5, 5, 5)) == "#"
+  expect picture_of(:line(Line(5, -1, 3, -1))) == "###"
+  expect picture_of(:line(Line(5, 1, 5, -1))) == "#\n#\n#"
+  expect picture_of(:line(Line(5, 5, 5, 5))) == "#"
 }
 
 test "every short line matches the whole line in every patch" {
   screen = Patch(Rect(-1, -1, 4, 4), stride: 6)
   line = Line(each(-2, 0), each(1, 4), each(-2..6), each(-3..5))
-  points = whole_line(line)
-  for clip in rects_in(screen.frame) {
-    expect drawn(screen.clip(clip), line) == inked(screen, clip, points)
-  }
+  check_every_patch(:line(line), screen, whole_line(line))
 }
 
 test "a line that's wholly in the patch matches the whole line" {
   screen = Patch(Rect(-18, -18, 19, 19), stride: 40)
   line = Line(1, 0, each(-18..=18), each(-17, -16, -6, -1, 0, 1, 4, 15, 18))
-  expect drawn(screen, line) == inked(screen, screen.frame, whole_line(line))
+  check_patch(:line(line), screen, screen.frame, whole_line(line))
 }
 
 test "any patch matches the whole line" (from: (Small, Small), to: (i8, i8), clip: SmallRect) {
-  screen = padded_screen()
   line = Line(from.0, from.1, to.0, to.1)
-  expect drawn(screen.clip(clip.rect()), line) == inked(screen, clip.rect(), whole_line(line))
+  check_patch(:line(line), padded_screen(), clip.rect(), whole_line(line))
 }
 
 // Checks a tile at each end of the line, and at some places along it.
 fn check_tiles_along(line: Line) {
   for share in [0, 1, 333_333, 500_000, 876_543, 1_000_000] {
-    tile = Patch(frame_along(line, share, 1_000_000))
-    points = points_in(tile.frame).filter(((column, row)) => is_on_line(line, column, row))
-    expect not points.is_empty()
-    expect drawn(tile, line) == inked(tile, tile.frame, points)
+    check_tile(:line(line), frame_along(line, share, 1_000_000))
   }
 }
 

@@ -1,6 +1,7 @@
 import patchdraw { OutOfRange, Patch, Rect, max_coordinate, max_stride }
+import ./checks { check_patch }
 import ./pictures { blank, ink, paper, picture }
-import ./plain { inked, points_in }
+import ./plain { points_in }
 
 const everything = Rect(Int.min_value(), Int.min_value(), Int.max_value(), Int.max_value())
 
@@ -27,17 +28,13 @@ test "a fill of any width paints exactly its pixels" {
   width = each(1..=70)
   screen = Patch(Rect(0, 0, width + each(0, 1, 9), each(1, 2, 7)))
   clip = Rect(screen.frame.right - width, each(0, 1), screen.frame.right, 6)
-  var pixels = blank(screen)
-  screen.clip(clip).fill(edit pixels, ink)
-  expect pixels == inked(screen, clip, points_in(screen.frame))
+  check_patch(:fill, screen, clip, points_in(screen.frame))
 }
 
 test "a large fill paints exactly its pixels" {
   screen = Patch(Rect(0, 0, 301, 58))
   clip = Rect(each(0, 3), 1, 301, 57)
-  var pixels = blank(screen)
-  screen.clip(clip).fill(edit pixels, ink)
-  expect pixels == inked(screen, clip, points_in(screen.frame))
+  check_patch(:fill, screen, clip, points_in(screen.frame))
 }
 
 test "a patch that's clipped again can only shrink" {

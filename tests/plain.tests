@@ -29,7 +29,7 @@ pub fn whole_line(line: Line) -> List<(Int, Int)> {
 }
 
 // Says whether one pixel is on a line, for a line that's too long to step along.
-pub fn is_on_line(line: Line, x: Int, y: Int) -> Bool {
+fn is_on_line(line: Line, x: Int, y: Int) -> Bool {
   (width, height) = (line.x1 - line.x0, line.y1 - line.y0)
   if height.abs() > width.abs() {
     min(line.y0, line.y1) <= y <= max(line.y0, line.y1)
@@ -38,6 +38,10 @@ pub fn is_on_line(line: Line, x: Int, y: Int) -> Bool {
     min(line.x0, line.x1) <= x <= max(line.x0, line.x1)
       and y == line.y0 + if width == 0 { 0 } else { rounded(i128(x - line.x0) * height, width) }
   }
+}
+
+pub fn line_in(frame: Rect, line: Line) -> List<(Int, Int)> {
+  points_in(frame).filter(((x, y)) => is_on_line(line, x, y))
 }
 
 // Returns the whole number that's nearest to a fraction, or the larger of two.
@@ -83,12 +87,16 @@ pub fn whole_ellipse(ellipse: Ellipse) -> List<(Int, Int)> {
 }
 
 // Says whether one pixel is on an ellipse, for an ellipse that's too large to list.
-pub fn is_on_ellipse(ellipse: Ellipse, x: Int, y: Int) -> Bool {
+fn is_on_ellipse(ellipse: Ellipse, x: Int, y: Int) -> Bool {
   (a, b) = (ellipse.x_radius, ellipse.y_radius)
   (across, down) = ((x - ellipse.x).abs(), (y - ellipse.y).abs())
   across <= a
     and down <= b
     and (down == nearest_height(a, b, across) or across == nearest_height(b, a, down))
+}
+
+pub fn ellipse_in(frame: Rect, ellipse: Ellipse) -> List<(Int, Int)> {
+  points_in(frame).filter(((x, y)) => is_on_ellipse(ellipse, x, y))
 }
 
 // Returns b * sqrt(1 - x^2 / a^2) to the nearest whole number, by bisection.

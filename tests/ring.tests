@@ -1,9 +1,10 @@
 import patchdraw { Coordinate, Ellipse, OutOfRange, Patch, Rect, Ring, max_radius }
 import random
-import ./jobs { Job, picture_of_pieces }
+import ./checks { check_every_patch, check_patch, check_tile, picture_in, picture_of_pieces }
+import ./jobs { Job }
 import ./pictures { ink, paper, picture }
 import ./places { Extent, Small, SmallRect, frames_on, padded_screen }
-import ./plain { inked, rects_in, ring_in }
+import ./plain { ring_in }
 
 fn round_ring(radius: Int, hole: Int) -> Job {
   :ring(Ring(Ellipse(0, 0, radius, radius), hole, hole))
@@ -31,7 +32,7 @@ test "rings and the solid ellipse inside them fit together" {
 
 test "a thin ring of the largest size is exact" {
   frame = Rect(299_997, -400_002, 300_005, -399_996)
-  expect round_ring(500_000, 499_997).picture_in(frame) == """
+  expect picture_in(round_ring(500_000, 499_997), frame) == """
     #.......
     ###.....
     ####....
@@ -42,12 +43,12 @@ test "a thin ring of the largest size is exact" {
 }
 
 test "the smallest hole removes one pixel" {
-  expect round_ring(1, 0).picture_in(Rect(-1, -1, 2, 2)) == ".#.\n#.#\n.#."
+  expect picture_in(round_ring(1, 0), Rect(-1, -1, 2, 2)) == ".#.\n#.#\n.#."
 }
 
 test "a thin ring on a flat oval has breaks, which its outline closes" {
   (screen, ring) = (Patch(Rect(-9, -3, 10, 4)), Ring(Ellipse(0, 0, 9, 3), 8, 2))
-  expect Job.ring(ring).picture_in(screen.frame) == """
+  expect picture_in(:ring(ring), screen.frame) == """
     .....#########.....
     ..##...........##..
     .#...............#.
@@ -71,7 +72,7 @@ test "a thin ring on a flat oval has breaks, which its outline closes" {
 }
 
 test "a flattened ring is a line without its middle" {
-  expect Job.ring(Ring(Ellipse(0, 0, 4, 0), 1, 0)).picture_in(Rect(-4, 0, 5, 1)) == "###...###"
+  expect picture_in(:ring(Ring(Ellipse(0, 0, 4, 0), 1, 0)), Rect(-4, 0, 5, 1)) == "###...###"
 }
 
 test "a rim has none of the pinholes that its circles leave" {
@@ -91,10 +92,7 @@ test "every small ring matches the slow way in every patch" {
   screen = Patch(Rect(-1, -1, 4, 4), stride: 6)
   (a, b) = (each(0..=3), each(0..=3))
   ring = Ring(Ellipse(0, 0, a, b), each(0..=a), each(0..=b))
-  points = ring_in(screen.frame, ring)
-  for clip in rects_in(screen.frame) {
-    expect Job.ring(ring).drawn(screen.clip(clip)) == inked(screen, clip, points)
-  }
+  check_every_patch(:ring(ring), screen, ring_in(screen.frame, ring))
 }
 
 test "any patch of a ring matches the slow way" (
@@ -103,12 +101,10 @@ test "any patch of a ring matches the slow way" (
   b: (Extent, Extent),
   clip: SmallRect,
 ) {
-  screen = padded_screen()
   outer = Ellipse(centre.0, centre.1, max(a.0, a.1), max(b.0, b.1))
   ring = Ring(outer, min(a.0, a.1), min(b.0, b.1))
   expect ring.bounds() == outer.bounds()
-  expect Job.ring(ring).drawn(screen.clip(clip.rect()))
-    == inked(screen, clip.rect(), ring_in(clip.rect(), ring))
+  check_patch(:ring(ring), padded_screen(), clip.rect(), ring_in(clip.rect(), ring))
 }
 
 test "a tile on either edge of a huge ring is exact" (seed: u64, x: Coordinate, y: Coordinate) {
@@ -117,7 +113,7 @@ test "a tile on either edge of a huge ring is exact" (seed: u64, x: Coordinate, 
   hole = radii.map(radius => radius - rng.below((radius >> rng.below(20)) + 1))
   ring = Ring(Ellipse(x, y, radii[0], radii[1]), hole[0], hole[1])
   for frame in frames_on(if rng.below(2) == 0 { ring.outer } else { ring.hole }) {
-    expect Job.ring(ring).drawn(Patch(frame)) == inked(Patch(frame), frame, ring_in(frame, ring))
+    check_tile(:ring(ring), frame)
   }
 }
 

@@ -2,10 +2,11 @@ import patchdraw {
   Coordinate, Ellipse, OutOfRange, Patch, Rect, Ring, Sector, max_coordinate, max_radius,
 }
 import random
-import ./jobs { Job, picture_of_pieces }
+import ./checks { check_patch, check_tile, picture_in, picture_of_pieces }
+import ./jobs { Job }
 import ./pictures { ink }
 import ./places { Extent, Small, SmallRect, frame_around, padded_screen }
-import ./plain { inked, nearest_height, sector_in }
+import ./plain { nearest_height, sector_in }
 
 // These go once round, clockwise.
 const compass: List<(Int, Int)> = [
@@ -23,10 +24,6 @@ const compass: List<(Int, Int)> = [
   (2, -3),
   (max_coordinate, -1),
 ]
-
-fn check(patch: Patch, sector: Sector) {
-  expect Job.sector(sector).drawn(patch) == inked(patch, patch.area, sector_in(patch.area, sector))
-}
 
 test "a sector has its first direction and not its second, and the centre lies at (1, 0)" {
   circle = Ellipse(0, 0, 3, 3)
@@ -65,7 +62,7 @@ test "two half turns share out the centre's row" {
 
 test "a sector that's a hair short of a whole turn has all of a small circle" {
   sector = Sector.of_ellipse(Ellipse(0, 0, 2, 2), (1, 0), (1_000_000_000, -1))
-  expect Job.sector(sector).picture_in(Rect(-2, -2, 3, 3)) == """
+  expect picture_in(:sector(sector), Rect(-2, -2, 3, 3)) == """
     .###.
     #####
     #####
@@ -76,7 +73,7 @@ test "a sector that's a hair short of a whole turn has all of a small circle" {
 
 test "a sector of a ring leaves out the hole" {
   sector = Sector.of_ring(Ring(Ellipse(0, 0, 4, 4), 2, 2), (0, -1), (1, 0))
-  expect Job.sector(sector).picture_in(Rect(-4, -4, 5, 1)) == """
+  expect picture_in(:sector(sector), Rect(-4, -4, 5, 1)) == """
     ....##...
     ....####.
     ......##.
@@ -88,7 +85,7 @@ test "a sector of a ring leaves out the hole" {
 test "a sector of the largest ring is exact" {
   ring = Ring(Ellipse(0, 0, 500_000, 500_000), 499_997, 499_997)
   sector = Sector.of_ring(ring, (600_000_000, -800_000_000), (1_000_000_000, 0))
-  expect Job.sector(sector).picture_in(Rect(299_997, -400_002, 300_005, -399_996)) == """
+  expect picture_in(:sector(sector), Rect(299_997, -400_002, 300_005, -399_996)) == """
     ........
     ........
     ...#....
@@ -100,7 +97,7 @@ test "a sector of the largest ring is exact" {
 
 test "a direction isn't stretched to suit an oval" {
   sector = Sector.of_ellipse(Ellipse(0, 0, 5, 2), (1, 0), (1, 1))
-  expect Job.sector(sector).picture_in(Rect(0, 0, 6, 3)) == "######\n..###.\n...#.."
+  expect picture_in(:sector(sector), Rect(0, 0, 6, 3)) == "######\n..###.\n...#.."
 }
 
 test "a sector between any two points of the compass matches the slow way" {
@@ -108,8 +105,8 @@ test "a sector between any two points of the compass matches the slow way" {
   outer = Ellipse(7, -3, a, b)
   from = each(compass)
   for to in compass {
-    check(Patch(outer.bounds()), Sector.of_ellipse(outer, from, to))
-    check(Patch(outer.bounds()), Sector.of_ring(Ring(outer, a / 2, b / 2), from, to))
+    check_tile(:sector(Sector.of_ellipse(outer, from, to)), outer.bounds())
+    check_tile(:sector(Sector.of_ring(Ring(outer, a / 2, b / 2), from, to)), outer.bounds())
   }
 }
 
@@ -144,15 +141,16 @@ test "any patch of a sector matches the slow way" (
   to: (Coordinate, Coordinate),
   clip: SmallRect,
 ) {
-  patch = padded_screen().clip(clip.rect())
   outer = Ellipse(centre.0, centre.1, radii.0, radii.1)
   if from == (0, 0) or to == (0, 0) {
     expect Sector.of_ellipse(outer, from, to) fails :no_direction
     return
   }
 
-  check(patch, Sector.of_ellipse(outer, from, to))
-  check(patch, Sector.of_ring(Ring(outer, radii.0 / 2, radii.1 * 3 / 4), to, from))
+  ring = Ring(outer, radii.0 / 2, radii.1 * 3 / 4)
+  for sector in [Sector.of_ellipse(outer, from, to), Sector.of_ring(ring, to, from)] {
+    check_patch(:sector(sector), padded_screen(), clip.rect(), sector_in(clip.rect(), sector))
+  }
 }
 
 test "a tile is exact where a huge sector's side meets its rim" (seed: u64) {
@@ -161,13 +159,13 @@ test "a tile is exact where a huge sector's side meets its rim" (seed: u64) {
   across = rng.below(2 * a + 1) - a
   down = (2 * rng.below(2) - 1) * nearest_height(a, b, across)
   outer = Ellipse(-across.sign() * max_coordinate, -down.sign() * max_coordinate, a, b)
-  tile = Patch(frame_around(outer.x + across, outer.y + down))
+  frame = frame_around(outer.x + across, outer.y + down)
 
   // This goes through that pixel, or misses it by a hair.
   side = (1999 * across + rng.below(3) - 1, 1999 * down)
   other = compass[rng.below(compass.size)]
-  check(tile, Sector.of_ellipse(outer, side, other))
-  check(tile, Sector.of_ring(Ring(outer, a - 3, b - 1), other, side))
+  check_tile(:sector(Sector.of_ellipse(outer, side, other)), frame)
+  check_tile(:sector(Sector.of_ring(Ring(outer, a - 3, b - 1), other, side)), frame)
 }
 
 test "a direction is refused if it's out of range, or (0, 0)" {

@@ -1,8 +1,9 @@
 import patchdraw { Line, Patch, Rect, Triangle, max_coordinate }
 import random
+import ./checks { check_every_patch, check_patch, check_tile, picture_in }
 import ./jobs { Job }
 import ./places { Small, SmallRect, frame_along, padded_screen }
-import ./plain { inked, points_in, rects_in, sides_of, triangle_in, whole_triangle }
+import ./plain { points_in, sides_of, whole_triangle }
 
 test "a triangle has each row of its three lines from end to end, in any order" {
   corners = [(0, 2), (1, 4), (10, 0)]
@@ -10,7 +11,7 @@ test "a triangle has each row of its three lines from end to end, in any order" 
   (p, q, r) = (corners[i], corners[j], corners[k])
   triangle = Triangle(p.0, p.1, q.0, q.1, r.0, r.1)
   expect triangle.bounds() == Rect(0, 0, 11, 5)
-  expect Job.triangle(triangle).picture_in(Rect(0, 0, 11, 5)) == """
+  expect picture_in(:triangle(triangle), Rect(0, 0, 11, 5)) == """
     ........###
     ...######..
     #######....
@@ -22,7 +23,7 @@ test "a triangle has each row of its three lines from end to end, in any order" 
 test "the long side of the largest triangle is exact" {
   far = 1_000_000_000
   triangle = Triangle(-far, -far, far, far - 1, -far, far)
-  expect Job.triangle(triangle).picture_in(Rect(-2, -2, 3, 3)) == """
+  expect picture_in(:triangle(triangle), Rect(-2, -2, 3, 3)) == """
     #....
     ##...
     ####.
@@ -39,7 +40,7 @@ test "a triangle whose corners coincide is a line or a single pixel" {
 }
 
 test "a triangle's corners can be in line" {
-  expect Job.triangle(Triangle(0, 0, 2, 1, 6, 3)).picture_in(Rect(0, 0, 7, 4)) == """
+  expect picture_in(:triangle(Triangle(0, 0, 2, 1, 6, 3)), Rect(0, 0, 7, 4)) == """
     #......
     .##....
     ...##..
@@ -52,18 +53,14 @@ test "every small triangle matches the slow way" {
   (x1, y1) = (each(-3..=3), each(-3..=3))
   for (x2, y2) in points_in(screen.frame) {
     triangle = Triangle(0, 0, x1, y1, x2, y2)
-    expect Job.triangle(triangle).drawn(screen)
-      == inked(screen, screen.frame, whole_triangle(triangle))
+    check_patch(:triangle(triangle), screen, screen.frame, whole_triangle(triangle))
   }
 }
 
 test "a thin needle matches the slow way in every patch" {
   screen = Patch(Rect(-1, -1, 5, 5), stride: 7)
   needle = each(Triangle(0, 0, 40, 13, 40, 14), Triangle(3, 4, -20, -90, -21, -90))
-  points = whole_triangle(needle)
-  for clip in rects_in(screen.frame) {
-    expect Job.triangle(needle).drawn(screen.clip(clip)) == inked(screen, clip, points)
-  }
+  check_every_patch(:triangle(needle), screen, whole_triangle(needle))
 }
 
 test "any patch matches the whole triangle" (
@@ -72,20 +69,15 @@ test "any patch matches the whole triangle" (
   r: (i8, i8),
   clip: SmallRect,
 ) {
-  screen = padded_screen()
   triangle = Triangle(p.0, p.1, q.0, q.1, r.0, r.1)
-  expect Job.triangle(triangle).drawn(screen.clip(clip.rect()))
-    == inked(screen, clip.rect(), whole_triangle(triangle))
+  check_patch(:triangle(triangle), padded_screen(), clip.rect(), whole_triangle(triangle))
 }
 
 // Checks a tile at each corner, and at some places along each side.
 fn check_tiles_around(triangle: Triangle) {
   for side in sides_of(triangle) {
     for share in [0, 333_333, 500_000] {
-      tile = Patch(frame_along(side, share, 1_000_000))
-      points = triangle_in(tile.frame, triangle)
-      expect not points.is_empty()
-      expect Job.triangle(triangle).drawn(tile) == inked(tile, tile.frame, points)
+      check_tile(:triangle(triangle), frame_along(side, share, 1_000_000))
     }
   }
 }
