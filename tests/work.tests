@@ -11,7 +11,7 @@ import sim
 import tasks
 import ./jobs { Job }
 import ./pictures { blank, ink }
-import ./places { NearTie, frame_around, frames_on, near_ties }
+import ./places { NearTie, frame_around, frames_on, near_ties, point_along }
 import ./plain { nearest_height }
 
 // Every plain line and outline here takes less than half of these. A step along a shape is about 8
@@ -19,11 +19,7 @@ import ./plain { nearest_height }
 const work_to_start = 500
 const work_per_pixel = 50
 
-fn painted(patch: Patch, job: Job) -> Int {
-  var pixels = blank(patch)
-  job.paint(patch, edit pixels)
-  pixels.count(pixel => pixel == ink)
-}
+fn painted(patch: Patch, job: Job) -> Int { job.drawn(patch).count(pixel => pixel == ink) }
 
 // Says whether a draw takes no more work than one that paints this many pixels is allowed.
 fn is_quick(patch: Patch, job: Job, pixel_count: Int) -> Bool {
@@ -134,6 +130,22 @@ fn any_size(limit: Int, edit rng: random.Rng) -> Int {
   rng.below((limit >> rng.below(limit.to_radix(2, 1).size)) + 1)
 }
 
+fn any_sign(edit rng: random.Rng) -> Int { 2 * rng.below(2) - 1 }
+
+// This leaves room for a patch beyond it.
+fn any_coordinate(edit rng: random.Rng) -> Int {
+  any_sign(edit rng) * any_size(max_coordinate - 50_000, edit rng)
+}
+
+fn any_line(edit rng: random.Rng) -> Line {
+  ends = List.filled_by(4, _ => any_coordinate(edit rng))
+  Line(ends[0], ends[1], ends[2], ends[3])
+}
+
+fn any_ellipse(edit rng: random.Rng) -> Ellipse {
+  Ellipse(0, 0, any_size(max_radius, edit rng), any_size(max_radius, edit rng))
+}
+
 // Returns a patch of any proportions that has a pixel, or that just misses it.
 fn patch_near(x: Int, y: Int, edit rng: random.Rng) -> Patch {
   width = 1 + any_size(4000, edit rng)
@@ -143,36 +155,37 @@ fn patch_near(x: Int, y: Int, edit rng: random.Rng) -> Patch {
   Patch(Rect(left, top, left + width, top + height))
 }
 
+fn patch_near_line(line: Line, edit rng: random.Rng) -> Patch {
+  (x, y) = point_along(line, rng.below(101), 100)
+  patch_near(x, y, edit rng)
+}
+
+fn patch_near_outline(ellipse: Ellipse, edit rng: random.Rng) -> Patch {
+  (a, b) = (ellipse.x_radius, ellipse.y_radius)
+  across = rng.below(2 * a + 1) - a
+  down = any_sign(edit rng) * nearest_height(a, b, across)
+  patch_near(ellipse.x + across, ellipse.y + down, edit rng)
+}
+
 test "any patch near any ellipse is quick" (seed: u64) {
   var rng = random.new(seed)
-  (a, b) = (any_size(max_radius, edit rng), any_size(max_radius, edit rng))
-  x = rng.below(2 * a + 1) - a
-  patch = patch_near(x, (2 * rng.below(2) - 1) * nearest_height(a, b, x), edit rng)
-  job = Job.ellipse(Ellipse(0, 0, a, b))
+  ellipse = any_ellipse(edit rng)
+  (patch, job) = (patch_near_outline(ellipse, edit rng), Job.ellipse(ellipse))
   expect is_quick(patch, job, painted(patch, job))
 }
 
 test "any patch near any line is quick" (seed: u64) {
   var rng = random.new(seed)
-  reach = max_coordinate - 50_000  // This leaves room for the patch.
-  ends = List.filled_by(4, _ => (2 * rng.below(2) - 1) * any_size(reach, edit rng))
-  line = Line(ends[0], ends[1], ends[2], ends[3])
-  percent = rng.below(101)
-  x = line.x0 + (line.x1 - line.x0) * percent / 100
-  patch = patch_near(x, line.y0 + (line.y1 - line.y0) * percent / 100, edit rng)
-  expect is_quick(patch, :line(line), painted(patch, :line(line)))
+  line = any_line(edit rng)
+  (patch, job) = (patch_near_line(line, edit rng), Job.line(line))
+  expect is_quick(patch, job, painted(patch, job))
 }
 
 test "any patch near any dashed line is quick" (seed: u64) {
   var rng = random.new(seed)
-  reach = max_coordinate - 50_000  // This leaves room for the patch.
-  ends = List.filled_by(4, _ => (2 * rng.below(2) - 1) * any_size(reach, edit rng))
   lengths = List.filled_by(2, _ => 1 + any_size(max_dash_length - 1, edit rng))
-  line = Line(ends[0], ends[1], ends[2], ends[3])
-  percent = rng.below(101)
-  x = line.x0 + (line.x1 - line.x0) * percent / 100
-  patch = patch_near(x, line.y0 + (line.y1 - line.y0) * percent / 100, edit rng)
-  job = Job.dashed_line(DashedLine(line, lengths[0], lengths[1]))
+  dashed = DashedLine(any_line(edit rng), lengths[0], lengths[1])
+  (patch, job) = (patch_near_line(dashed.line, edit rng), Job.dashed_line(dashed))
   expect is_quick(patch, job, painted(patch, job))
 }
 
@@ -216,22 +229,17 @@ test "a tile of a round, thin or flattened solid ellipse, ring or sector is quic
 
 test "any patch near any solid ellipse, ring or sector is quick" (seed: u64) {
   var rng = random.new(seed)
-  (a, b) = (any_size(max_radius, edit rng), any_size(max_radius, edit rng))
-  x = rng.below(2 * a + 1) - a
-  patch = patch_near(x, (2 * rng.below(2) - 1) * nearest_height(a, b, x), edit rng)
-  outer = Ellipse(0, 0, a, b)
+  outer = any_ellipse(edit rng)
+  patch = patch_near_outline(outer, edit rng)
   expect is_quick_solid(patch, pieces_of(outer)[rng.below(4)], outer.bounds())
 }
 
 test "any patch near any triangle is quick" (seed: u64) {
   var rng = random.new(seed)
-  reach = max_coordinate - 50_000  // This leaves room for the patch.
-  n = List.filled_by(6, _ => (2 * rng.below(2) - 1) * any_size(reach, edit rng))
-  triangle = Triangle(n[0], n[1], n[2], n[3], n[4], n[5])
-  percent = rng.below(101)
-  x = n[0] + (n[2] - n[0]) * percent / 100
-  patch = patch_near(x, n[1] + (n[3] - n[1]) * percent / 100, edit rng)
-  expect is_quick_solid(patch, :triangle(triangle), triangle.bounds())
+  side = any_line(edit rng)
+  (x, y) = (any_coordinate(edit rng), any_coordinate(edit rng))
+  triangle = Triangle(side.x0, side.y0, side.x1, side.y1, x, y)
+  expect is_quick_solid(patch_near_line(side, edit rng), :triangle(triangle), triangle.bounds())
 }
 
 test "a solid shape doesn't pay for the columns that it misses, or for rows beyond its bounds" {
