@@ -10,13 +10,14 @@ import ./pictures { paper }
 type Ending = returned | refused_at_the_call | panicked_inside
 
 // A panic takes the buffer with it, so nothing can look at its pixels afterward. But a broken
-// `require` is reported at its caller, so one that's reported in a test's file stopped the call
-// before any of its body ran.
+// `require` is reported at its caller, so one that's reported in this file or in `Job.paint`
+// stopped the call before any of its body ran.
 fn ending_of(call: concurrent fn()) -> Ending {
   sim.allow_panics(1)
   tasks.isolated(() => call()) catch tasks.StopReport(_) {
     stop = runtime.last_stop() else panic("the call was stopped")
-    is_at_call = stop.kind == "Requires" and stop.file.ends_with(".tests")
+    is_in_caller = stop.file.ends_with("misuse.tests") or stop.file.ends_with("jobs.stet")
+    is_at_call = stop.kind == "Requires" and is_in_caller
     return if is_at_call { :refused_at_the_call } else { :panicked_inside }
   }
 

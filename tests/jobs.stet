@@ -1,4 +1,5 @@
-// The package's ways to paint, as one value, for tests that treat them all alike.
+// The package's ways to paint, as one value, for tests that treat them all alike. It isn't a .tests
+// file, and nor is pictures.stet, because test/million.stet couldn't import one.
 import patchdraw { Color, DashedLine, Ellipse, Line, Patch, Rect, Ring, Sector, Triangle }
 import ./pictures { blank, ink }
 
