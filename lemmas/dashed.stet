@@ -20,7 +20,7 @@ proof fn a_gap_follows_each_dash(dashed: DashedLine, start: Int) {
 
 // On a line's own axes, u is the number of steps from its first end.
 proof fn u_counts_steps(line: Line, view: View) {
-  require view == line.view(line.extent().1 > line.extent().0)
+  require view == line.view()
   claim every x: Int, y: Int {
     if line.lights(x, y) { line.steps_to(x, y) == view.u_of(x, y) }
   } by {

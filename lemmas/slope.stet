@@ -16,16 +16,25 @@ spec fn Slope.paints_in(self, patch: Patch, view: View, first: Int, last: Int, i
   @paints(patch, view, index) and first <= patch.u_at(view, index) <= last
 }
 
+// Says whether a span is exactly a line's pixels in a row, and is fit to go into a union.
+spec fn Line.has_row(self, y: Int, span: Span) -> Bool {
+  (span.start < span.end or span == no_columns) and every x: Int { span.holds(x) == @lights(x, y) }
+}
+
+// Says whether a slope, as seen in a view, has exactly the line's pixels.
+spec fn Line.is_slope(self, view: View, slope: Slope) -> Bool {
+  every x: Int, y: Int {
+    @lights(x, y)
+      == (0 <= view.u_of(x, y) <= @length() and slope.lights(view.u_of(x, y), view.v_of(x, y)))
+  }
+}
+
 proof fn slope_is_line(line: Line, view: View, slope: Slope) {
-  spec (width, height) = (line.extent().0, line.extent().1)
-
-  require view == line.view(height > width)
-  require slope == Slope.of(view, max(width, height), min(width, height))
-
+  require view == line.view()
+  require slope == Slope.of(view, line.length(), min(line.extent().0, line.extent().1))
   claim every x: Int, y: Int {
     line.lights(x, y)
-      == (0 <= view.u_of(x, y) <= max(width, height)
-        and slope.lights(view.u_of(x, y), view.v_of(x, y)))
+      == (0 <= view.u_of(x, y) <= line.length() and slope.lights(view.u_of(x, y), view.v_of(x, y)))
   } by {
     slope_is_nearest(
       slope,

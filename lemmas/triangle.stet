@@ -1,11 +1,6 @@
 // Why joining three lines' rows gives a triangle's row.
 part of patchdraw
 
-// Says whether a span is exactly a line's pixels in a row, and is fit to go into a union.
-spec fn Line.has_row(self, y: Int, span: Span) -> Bool {
-  (span.start < span.end or span == no_columns) and every x: Int { span.holds(x) == @lights(x, y) }
-}
-
 proof fn rows_join(triangle: Triangle, y: Int, first: Span, second: Span, third: Span) {
   require triangle.sides().0.has_row(y, first), triangle.sides().1.has_row(y, second)
   require triangle.sides().2.has_row(y, third)

@@ -70,10 +70,7 @@ pub fn Patch.draw_dashed_line(self, edit pixels: [Color], dashed: DashedLine, co
   proof same_layout(self, visible)
   if visible.area.is_empty() { return }
 
-  (width, height) = line.extent()
-  view = line.view(height > width)
-  slope = Slope.of(view, max(width, height), min(width, height))
-  proof slope_is_line(line, view, slope)
+  (view, slope) = line.as_slope()
   proof u_counts_steps(line, view)
   visible.cut_dashes(edit pixels, view, slope, dashed, color)
 
@@ -116,7 +113,7 @@ fn Patch.cut_dashes(
     proof a_gap_follows_each_dash(dashed, start)
     (from, to) = (max(start, first), min(start + dashed.dash - 1, last))
     if from <= to {
-      @walk_slope(edit pixels, view, slope, from, slope.v_at(from), to, color)
+      @walk_slope(edit pixels, view, slope, from, slope.pixel_in_column(from), to, color)
     }
 
     start += period

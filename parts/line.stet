@@ -75,12 +75,9 @@ pub inline fn Patch.draw_line(self, edit pixels: [Color], line: Line, color: Col
 
   // Lettering and ticks are so short that a call would be a good part of their cost.
   if @area.contains(line.bounds()) and not line.is_long_row() {
-    (width, height) = line.extent()
-    view = line.view(height > width)
-    slope = Slope.of(view, max(width, height), min(width, height))
-    proof slope_is_line(line, view, slope)
+    (view, slope) = line.as_slope()
     proof slope_stays_in_bounds(slope)  // So the whole walk is in the patch.
-    @walk_slope(edit pixels, view, slope, 0, 0, max(width, height), color)
+    @walk_slope(edit pixels, view, slope, 0, 0, line.length(), color)
   } else {
     @cut_line(edit pixels, line, color)
   }
@@ -96,19 +93,58 @@ fn Patch.cut_line(self, edit pixels: [Color], line: Line, color: Color) {
   if visible.area.is_empty() { return }
   if line.is_long_row() { return visible.fill(edit pixels, color) }
 
-  // Each call is inlined, and so gets a copy that knows which axis is the longer.
-  (width, height) = line.extent()
-  if height > width {
-    view = line.view(true)
-    slope = Slope.of(view, height, width)
-    proof slope_is_line(line, view, slope)
+  // The branches are the same on purpose. Each gets an inlined copy that knows which axis is the
+  // longer, and with only one copy this function runs 6% more instructions in bench/cab.stet.
+  if line.is_steep() {
+    (view, slope) = line.as_slope()
     visible.cut_slope(edit pixels, view, slope, color)
   } else {
-    view = line.view(false)
-    slope = Slope.of(view, width, height)
-    proof slope_is_line(line, view, slope)
+    (view, slope) = line.as_slope()
     visible.cut_slope(edit pixels, view, slope, color)
   }
+}
+
+// Returns the line's pixels in a row.
+inline fn Line.row(self, y: Coordinate) -> Span {
+  claim @has_row(y, result)
+
+  proof line_is_in_bounds(self)
+  if y < min(@y0, @y1) or y > max(@y0, @y1) { return no_columns }
+  (width, height) = @extent()
+  down = max(y - @y0, @y0 - y)
+  (_, slope) = @as_slope()
+
+  // These are measured from the first end, toward the second.
+  (near, far) = if height == 0 {
+    (0, width)
+  } else if @is_steep() {
+    across = slope.pixel_in_column(down)
+    (across, across)
+  } else {
+    slope.pixels_in_row(down)
+  }
+
+  if @x1 < @x0 {
+    Span { start: @x0 - far, end: @x0 - near + 1 }
+  } else {
+    Span { start: @x0 + near, end: @x0 + far + 1 }
+  }
+}
+
+// Returns the axes on which the line starts at (0, 0) and u is the longer, and the line as it's
+// seen on them. That way, one piece of code serves for all eight octants.
+inline fn Line.as_slope(self) -> (View, Slope) {
+  claim @is_slope(result.0, result.1)
+
+  (width, height) = @extent()
+  view = @view()
+  slope = Slope.of(view, @length(), min(width, height))
+  proof slope_is_line(self, view, slope)
+  (view, slope)
+}
+
+inline fn Line.view(self) -> View {
+  View { x: @x0, y: @y0, flips_x: @x1 < @x0, flips_y: @y1 < @y0, swaps: @is_steep() }
 }
 
 // Returns how far apart the ends are, across and down.
@@ -116,14 +152,20 @@ inline fn Line.extent(self) -> (Length, Length) {
   (max(@x1 - @x0, @x0 - @x1), max(@y1 - @y0, @y0 - @y1))
 }
 
+// Returns how many steps there are from one end to the other.
+inline fn Line.length(self) -> Length {
+  (width, height) = @extent()
+  max(width, height)
+}
+
+inline fn Line.is_steep(self) -> Bool {
+  (width, height) = @extent()
+  height > width
+}
+
 // Says whether the line is level, and long enough to be quicker to fill. It's a single test, since
 // a processor can't guess which short strokes are level.
 inline fn Line.is_long_row(self) -> Bool {
   (width, height) = @extent()
   max(cache_line - width, height) <= 0
-}
-
-// Returns the axes on which the line starts at (0, 0), and u is the longer.
-inline fn Line.view(self, is_steep: Bool) -> View {
-  View { x: @x0, y: @y0, flips_x: @x1 < @x0, flips_y: @y1 < @y0, swaps: is_steep }
 }

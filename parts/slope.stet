@@ -24,11 +24,24 @@ inline fn Slope.error_at(self, u: Length, v: Length) -> Int {
 }
 
 // Returns the v of the line's pixel in column u.
-inline fn Slope.v_at(self, u: Length) -> Length {
+inline fn Slope.pixel_in_column(self, u: Length) -> Length {
   proved require u <= @run
-  claim @lights(u, result)
+  claim result <= @rise, @lights(u, result)
+  claim every v: Int { @lights(u, v) == (v == result) }
 
   quotient(@error_at(u, 0), @run)
+}
+
+// Returns the u of the line's first and last pixels in row v.
+inline fn Slope.pixels_in_row(self, v: Length) -> (Int, Int) {
+  require @rise >= 1, v <= @rise
+  claim 0 <= result.0 <= result.1 <= @run
+  claim every u in 0..=@run { @lights(u, v) == (result.0 <= u <= result.1) }
+
+  error = @error_at(0, v)
+  first = if v == 0 { 0 } else { quotient(-error - 1, @rise) + 1 }
+  last = if v == @rise { @run } else { quotient(@run - error - 1, @rise) }
+  (first, last)
 }
 
 // Paints the part of the line that's in the patch, after working out where it enters and leaves.

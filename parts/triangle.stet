@@ -97,52 +97,3 @@ inline fn Triangle.row(self, y: Coordinate) -> Span {
   proof rows_join(self, y, first, second, third)
   first.union(second).union(third)
 }
-
-// Returns the line's pixels in a row.
-inline fn Line.row(self, y: Coordinate) -> Span {
-  claim @has_row(y, result)
-
-  proof line_is_in_bounds(self)
-  if y < min(@y0, @y1) or y > max(@y0, @y1) { return no_columns }
-  (width, height) = @extent()
-  down = max(y - @y0, @y0 - y)
-  slope = Slope.of(@view(height > width), max(width, height), min(width, height))
-  proof slope_is_line(self, @view(height > width), slope)
-
-  // These are measured from the first end, toward the second.
-  (near, far) = if height == 0 {
-    (0, width)
-  } else if height > width {
-    across = slope.pixel_in_column(down)
-    (across, across)
-  } else {
-    slope.pixels_in_row(down)
-  }
-
-  if @x1 < @x0 {
-    Span { start: @x0 - far, end: @x0 - near + 1 }
-  } else {
-    Span { start: @x0 + near, end: @x0 + far + 1 }
-  }
-}
-
-// Returns the v of the line's pixel in column u.
-inline fn Slope.pixel_in_column(self, u: Length) -> Int {
-  require u <= @run
-  claim 0 <= result <= @rise
-  claim every v: Int { @lights(u, v) == (v == result) }
-
-  quotient(@error_at(u, 0), @run)
-}
-
-// Returns the u of the line's first and last pixels in row v.
-inline fn Slope.pixels_in_row(self, v: Length) -> (Int, Int) {
-  require @rise >= 1, v <= @rise
-  claim 0 <= result.0 <= result.1 <= @run
-  claim every u in 0..=@run { @lights(u, v) == (result.0 <= u <= result.1) }
-
-  error = @error_at(0, v)
-  first = if v == 0 { 0 } else { quotient(-error - 1, @rise) + 1 }
-  last = if v == @rise { @run } else { quotient(@run - error - 1, @rise) }
-  (first, last)
-}
