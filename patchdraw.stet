@@ -9,7 +9,7 @@ must not panic
 
 part parts/rect, parts/patch, parts/fill, parts/view
 part parts/line, parts/slope, parts/dashed
-part parts/ellipse, parts/arc, parts/entry, parts/quarter
+part parts/ellipse, parts/arc, parts/column, parts/entry, parts/quarter
 part parts/span, parts/solid, parts/ring, parts/direction, parts/sector, parts/triangle
 part lemmas/layout, lemmas/slope, lemmas/dashed, lemmas/arc, lemmas/quarter
 part lemmas/solid, lemmas/sweep, lemmas/triangle

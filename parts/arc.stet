@@ -10,13 +10,39 @@ type Term = Int where -max_term <= it < max_term
 
 const max_term = 1 << 61
 
+// Returns the same arc with u and v swapped, so that what's written for a column serves for a row.
+inline fn Arc.turned(self) -> Arc { Arc { a: @b, b: @a } }
+
 // Returns the error term at a point that's given in half pixels. It's positive if the point is
 // outside the curve.
 inline fn Arc.error_at(self, half_u: Int, half_v: Int) -> i128 {
-  proved require -1 <= half_u <= 2 * max_radius + 1, -1 <= half_v <= 2 * max_radius + 1
+  proved require is_in_range(half_u, half_v)
   claim result == @error(half_u, half_v)
 
-  square(@b * half_u) + square(@a * half_v) - square(2 * @a * @b)
+  (point, curve) = @equation_at(half_u, half_v)
+  point - curve
+}
+
+// Says whether such a point is outside the curve. Comparing the two sides takes fewer instructions
+// than testing their difference.
+inline fn Arc.excludes(self, half_u: Int, half_v: Int) -> Bool {
+  proved require is_in_range(half_u, half_v)
+  claim result == (@error(half_u, half_v) > 0)
+
+  (point, curve) = @equation_at(half_u, half_v)
+  point > curve
+}
+
+// Returns the two sides of the curve's equation, (b * u)² + (a * v)² = (a * b)², in half pixels.
+inline fn Arc.equation_at(self, half_u: Int, half_v: Int) -> (i128, i128) {
+  proved require is_in_range(half_u, half_v)
+
+  (square(@b * half_u) + square(@a * half_v), square(2 * @a * @b))
+}
+
+// Says whether a point, given in half pixels, is within the largest arc's bounds.
+spec fn is_in_range(half_u: Int, half_v: Int) -> Bool {
+  -1 <= half_u <= 2 * max_radius + 1 and -1 <= half_v <= 2 * max_radius + 1
 }
 
 inline fn square(n: Int) -> i128 { i128(n) * n }
@@ -57,9 +83,18 @@ inline fn Arc.error_near(self, spot: Spot, du: Int, dv: Int) -> Int {
   spot.error + (4 * du * (bb * spot.u) + du * du * bb + 4 * dv * (aa * spot.v) + dv * dv * aa)
 }
 
-// Says whether a point, given in half pixels, is outside the curve.
-inline fn Arc.excludes(self, half_u: Int, half_v: Int) -> Bool {
-  claim result == (@error(half_u, half_v) > 0)
+// These are `is_past` and `is_short` for the pixel that's (du, dv) from a spot. They test the same
+// two points, but need no 128-bit product, and use min or max so as to take only one branch.
+inline fn Arc.is_past_near(self, spot: Spot, du: Int, dv: Int) -> Bool {
+  proved require @has_spot(spot), 0 <= du <= 1, 0 <= dv <= 1
+  claim result == @past(spot.u + du, spot.v + dv)
 
-  square(@b * half_u) + square(@a * half_v) > square(2 * @a * @b)
+  min(@error_near(spot, 2 * du, 2 * dv - 1), @error_near(spot, 2 * du - 1, 2 * dv)) > 0
+}
+
+inline fn Arc.is_short_near(self, spot: Spot, du: Int, dv: Int) -> Bool {
+  proved require @has_spot(spot), -1 <= du <= 0, -1 <= dv <= 0
+  claim result == @short(spot.u + du, spot.v + dv)
+
+  max(@error_near(spot, 2 * du, 2 * dv + 1), @error_near(spot, 2 * du + 1, 2 * dv)) <= 0
 }

@@ -7,21 +7,19 @@ inline fn Arc.entry(self, u_min: Radius, v_max: Radius) -> Spot {
   proved require u_min <= @a, v_max <= @b
   claim @has_spot(result), @enters_at(u_min, v_max, result.u, result.v)
 
+  // If the corner (u_min, v_max) is outside the curve, the path comes in through the column u_min,
+  // and otherwise through the row v_max. A pixel of the path is the first if it's at the corner, or
+  // if its neighbour toward the corner is off the path.
   (across, down, whole) = (F64(@b * u_min), F64(@a * v_max), F64(@a * @b))
   if across * across + down * down > whole * whole {
-    v = max(@rough_height(2 * u_min) + 1, @rough_height(2 * u_min - 1)) >> 1
+    v = @rough_column_end(u_min)
     if @spot_at(u_min, min(v, v_max)) is some(spot) and @is_on_path(spot) {
-      if spot.v == v_max or min(@error_near(spot, 0, 1), @error_near(spot, -1, 2)) > 0 {
-        return spot
-      }
+      if spot.v == v_max or @is_past_near(spot, 0, 1) { return spot }
     }
   } else {
-    turned = Arc { a: @b, b: @a }
-    u = min(turned.rough_height(2 * v_max + 1) + 2, turned.rough_height(2 * v_max) + 1) >> 1
+    u = @turned().rough_column_start(v_max)
     if @spot_at(max(u, u_min), v_max) is some(spot) and @is_on_path(spot) {
-      if spot.u == u_min or max(@error_near(spot, -2, 1), @error_near(spot, -1, 0)) <= 0 {
-        return spot
-      }
+      if spot.u == u_min or @is_short_near(spot, -1, 0) { return spot }
     }
   }
 
@@ -37,14 +35,7 @@ inline fn Arc.is_on_path(self, spot: Spot) -> Bool {
   proved require @has_spot(spot)
   claim result == @lights(spot.u, spot.v)
 
-  min(@error_near(spot, 0, -1), @error_near(spot, -1, 0)) <= 0
-    and max(@error_near(spot, 0, 1), @error_near(spot, 1, 0)) > 0
-}
-
-// Returns what `height` would, unless the curve is within about 10^-10 of a half pixel there.
-inline fn Arc.rough_height(self, half_u: Int) -> Int {
-  room = 4 * @a * @a - half_u * half_u
-  (F64(@b) / F64(@a) * F64(room).sqrt()).to_int_clamped(0, 2 * max_radius)
+  not @is_past_near(spot, 0, 0) and not @is_short_near(spot, 0, 0)
 }
 
 // Finds the entry with whole numbers alone, which takes several times as long.
@@ -53,28 +44,11 @@ fn Arc.exact_entry(self, u_min: Int, v_max: Int) -> (Int, Int) {
   claim @enters_at(u_min, v_max, result.0, result.1)
 
   if @is_past(u_min, v_max) {
-    // It comes in through the column u_min, at the last pixel that isn't past the arc.
-    (u_min, max((@height(2 * u_min) + 1) / 2, @height(2 * u_min - 1) / 2))
+    (u_min, @column_end(u_min))
   } else if @is_short(u_min, v_max) {
-    // It comes in through the row v_max, at the first pixel that isn't short of the arc.
-    turned = Arc { a: @b, b: @a }
-    proof turning_swaps_axes(self, turned)
-    (min(turned.height(2 * v_max + 1) / 2 + 1, (turned.height(2 * v_max) + 1) / 2), v_max)
+    proof turning_swaps_axes(self, @turned())
+    (@turned().column_start(v_max), v_max)
   } else {
     (u_min, v_max)
   }
-}
-
-// Returns the curve's v at the given u, rounded down. Both are in half pixels.
-fn Arc.height(self, half_u: Int) -> Int {
-  proved require -2 * @a <= half_u <= 2 * @a
-  claim 0 <= result <= 2 * @b
-  claim every half_v: Int {
-    if half_v >= 0 { (@error(half_u, half_v) <= 0) == (half_v <= result) }
-  } by {
-    root_is_height(self, half_u, result, half_v)
-  }
-
-  room = 4 * @a * @a - half_u * half_u
-  Int(i128(@b * @b) * room / (@a * @a)).isqrt()
 }

@@ -77,8 +77,7 @@ inline fn Arc.row_end(self, v: Radius) -> Radius {
   proved require v <= @b
   claim @is_row_end(result, v)
 
-  turned = Arc { a: @b, b: @a }
-  u = max(turned.rough_height(2 * v) + 1, turned.rough_height(2 * v - 1)) >> 1
+  u = @turned().rough_column_end(v)
   if @spot_at(u, v) is some(spot) and @ends_row(spot) { u } else { @exact_row_end(v) }
 }
 
@@ -87,8 +86,7 @@ inline fn Arc.ends_row(self, spot: Spot) -> Bool {
   proved require @has_spot(spot)
   claim result == @is_row_end(spot.u, spot.v)
 
-  min(@error_near(spot, 0, -1), @error_near(spot, -1, 0)) <= 0
-    and min(@error_near(spot, 2, -1), @error_near(spot, 1, 0)) > 0
+  not @is_past_near(spot, 0, 0) and @is_past_near(spot, 1, 0)
 }
 
 // Finds a row's end with whole numbers alone, which takes several times as long.
@@ -96,7 +94,6 @@ fn Arc.exact_row_end(self, v: Radius) -> Radius {
   proved require v <= @b
   claim @is_row_end(result, v)
 
-  turned = Arc { a: @b, b: @a }
-  proof turning_swaps_axes(self, turned)
-  max(turned.height(2 * v) + 1, turned.height(2 * v - 1)) / 2
+  proof turning_swaps_axes(self, @turned())
+  @turned().column_end(v)
 }
