@@ -64,6 +64,29 @@ pub fn Ellipse.bounds(self) -> Rect {
   Rect(@x - @x_radius, @y - @y_radius, @x + @x_radius + 1, @y + @y_radius + 1)
 }
 
+// How far it is from an ellipse's centre out to a rectangle's outermost columns and rows. One is
+// negative if the whole rectangle is on the other side of the centre.
+type Distances { to_left: Int, to_right: Int, to_top: Int, to_bottom: Int }
+
+inline fn Ellipse.distances_to(self, rect: Rect) -> Distances {
+  Distances {
+    to_left: @x - rect.left,
+    to_right: rect.right - 1 - @x,
+    to_top: @y - rect.top,
+    to_bottom: rect.bottom - 1 - @y,
+  }
+}
+
+// Returns the u and v of the rectangle's nearest corner. On an axis where the rectangle takes in
+// the centre, it's 0 or less.
+inline fn Distances.nearest(self) -> (Int, Int) {
+  (-min(@to_left, @to_right), -min(@to_top, @to_bottom))
+}
+
+inline fn Distances.farthest(self) -> (Int, Int) {
+  (max(@to_left, @to_right), max(@to_top, @to_bottom))
+}
+
 // Paints the ellipse's pixels that are in this patch.
 pub inline fn Patch.draw_ellipse(self, edit pixels: [Color], ellipse: Ellipse, color: Color) {
   require pixels.size >= @buffer_size()
@@ -71,11 +94,8 @@ pub inline fn Patch.draw_ellipse(self, edit pixels: [Color], ellipse: Ellipse, c
   claim terminates
   claim is_painted(pixels, old pixels, color, i => ellipse.paints(self, i))
 
-  // These are how far the patch's outermost columns and rows reach from the centre.
-  (a, b) = (ellipse.x_radius, ellipse.y_radius)
-  (left, right) = (ellipse.x - @area.left, @area.right - 1 - ellipse.x)
-  (top, bottom) = (ellipse.y - @area.top, @area.bottom - 1 - ellipse.y)
-  if min(left, right) < -a or min(top, bottom) < -b { return }
+  (near_u, near_v) = ellipse.distances_to(@area).nearest()
+  if near_u > ellipse.x_radius or near_v > ellipse.y_radius { return }
   @draw_near_ellipse(edit pixels, ellipse, color)
 }
 
@@ -89,25 +109,26 @@ fn Patch.draw_near_ellipse(self, edit pixels: [Color], ellipse: Ellipse, color: 
   if a == 0 or b == 0 { return @clip(ellipse.bounds()).fill(edit pixels, color) }
 
   arc = Arc { a, b }
-  (left, right) = (ellipse.x - @area.left, @area.right - 1 - ellipse.x)
-  (top, bottom) = (ellipse.y - @area.top, @area.bottom - 1 - ellipse.y)
-  (near_u, near_v) = (-min(left, right), -min(top, bottom))
-  (far_u, far_v) = (max(left, right), max(top, bottom))
+  distances = ellipse.distances_to(@area)
+  (near_u, near_v) = distances.nearest()
+  (far_u, far_v) = distances.farthest()
 
   proof arc_is_ellipse(arc, ellipse)
   proof corner_rules_out(arc, far_u, far_v)
   proof corner_rules_out(arc, near_u, near_v)
 
-  // A patch of a dial is usually inside its rim, and may be outside it but within its bounds.
+  // A patch of a dial is usually inside its rim, and may be outside it but within its bounds. These
+  // test its corners, which are half a pixel beyond the centres of its corner pixels.
   if 0 <= far_u < a and 0 <= far_v < b and not arc.excludes(2 * far_u + 1, 2 * far_v + 1) { return }
   if 0 < near_u <= a and 0 < near_v <= b and arc.excludes(2 * near_u - 1, 2 * near_v - 1) { return }
 
   if near_u <= -a and near_v <= -b { return @draw_whole(edit pixels, ellipse, color) }
 
-  if bottom >= 0 and right >= 0 { @draw_quarter(edit pixels, ellipse, false, false, color) }
-  if bottom >= 0 and left > 0 { @draw_quarter(edit pixels, ellipse, true, false, color) }
-  if top > 0 and right >= 0 { @draw_quarter(edit pixels, ellipse, false, true, color) }
-  if top > 0 and left > 0 { @draw_quarter(edit pixels, ellipse, true, true, color) }
+  Distances { to_left, to_right, to_top, to_bottom } = distances
+  if to_bottom >= 0 and to_right >= 0 { @draw_quarter(edit pixels, ellipse, false, false, color) }
+  if to_bottom >= 0 and to_left > 0 { @draw_quarter(edit pixels, ellipse, true, false, color) }
+  if to_top > 0 and to_right >= 0 { @draw_quarter(edit pixels, ellipse, false, true, color) }
+  if to_top > 0 and to_left > 0 { @draw_quarter(edit pixels, ellipse, true, true, color) }
 }
 
 // Draws an ellipse that's wholly in the patch, with one walk for all four quarters.

@@ -29,6 +29,16 @@ inline fn Arc.v_slope_at(self, v: Radius) -> Int {
   @a * @a * (4 - 4 * v)
 }
 
+// The sum of a pen's slopes is 4 * (b² * (u + 1) - a² * (v - 1)), and the curve is at 45° where
+// b² * u = a² * v. The sum is at most this if (u + 3/4, v - 3/4) is still on the flat side of that
+// line. The pen's pixel isn't past the arc, and with that margin, (u, v - 1) has to be short of it.
+// So u always grows. `pen_steps` proves this limit and the next.
+inline fn Arc.flat_limit(self) -> Int { @a * @a + @b * @b }
+
+// The sum is at least this if (u + 1/4, v + 1/4) is on the steep side. The pen's pixel isn't short
+// of the arc, and with that margin, (u + 1, v) has to be past it. So v always falls.
+inline fn Arc.steep_limit(self) -> Int { 5 * (@a * @a) + 3 * (@b * @b) }
+
 // Paints the path from a spot on it until it leaves the window.
 inline fn Quarter.walk(self, edit pixels: [Color], first: Spot, color: Color) {
   proved require pixels.size >= @patch.end_index(), @is_valid(), @window.holds(first.u, first.v)
@@ -52,7 +62,7 @@ inline fn Quarter.walk(self, edit pixels: [Color], first: Spot, color: Color) {
   (aa, bb) = (@arc.a * @arc.a, @arc.b * @arc.b)
 
   // The flat stretch. In each loop the pen is at (u, v), and the path is painted up to there.
-  while pen.u_slope + pen.v_slope <= aa + bb {
+  while pen.u_slope + pen.v_slope <= @arc.flat_limit() {
     invariant @is_small(pen)  // A build needs this to drop the overflow guards.
     invariant @holds(pen, u, v)  // The pen is at (u, v).
     invariant is_painted(pixels, old pixels, color, i => @paints_before(u, v, i))  // Done so far
@@ -61,6 +71,8 @@ inline fn Quarter.walk(self, edit pixels: [Color], first: Spot, color: Color) {
     proof walk_advances(self, pen, u, v)
     proof pen_steps(self, pen, u, v)
     @paint(edit pixels, pen, color)
+
+    // v falls too if (u + 1, v - 1/2), between the two candidates, is outside the curve.
     lower = @moved_v(pen)
     pen = @moved_u(if pen.error + pen.u_slope > bb { lower } else { pen })
 
@@ -71,7 +83,7 @@ inline fn Quarter.walk(self, edit pixels: [Color], first: Spot, color: Color) {
   }
 
   // The bend.
-  while pen.u_slope + pen.v_slope < 5 * aa + 3 * bb {
+  while pen.u_slope + pen.v_slope < @arc.steep_limit() {
     invariant @is_small(pen)  // A build needs this to drop the overflow guards.
     invariant @holds(pen, u, v)  // The pen is at (u, v).
     invariant is_painted(pixels, old pixels, color, i => @paints_before(u, v, i))  // Done so far
@@ -82,7 +94,7 @@ inline fn Quarter.walk(self, edit pixels: [Color], first: Spot, color: Color) {
     @paint(edit pixels, pen, color)
 
     // The path takes (u + 1, v) unless that's past the arc, or (u, v - 1) unless that's short of
-    // it, or else the diagonal.
+    // it, or else the diagonal. `error_steps` derives both tests from the corner's error term.
     moves_v = pen.error > max(bb - pen.u_slope, pen.v_slope - 3 * aa)
     moves_u = not moves_v or pen.error <= min(aa - pen.v_slope, pen.u_slope - 3 * bb)
     if moves_u { pen = @moved_u(pen) }
@@ -96,7 +108,7 @@ inline fn Quarter.walk(self, edit pixels: [Color], first: Spot, color: Color) {
 
   // The steep stretch.
   loop {
-    invariant @is_small(pen), pen.u_slope + pen.v_slope >= 5 * aa + 3 * bb
+    invariant @is_small(pen), pen.u_slope + pen.v_slope >= @arc.steep_limit()
     invariant @holds(pen, u, v)  // The pen is at (u, v).
     invariant is_painted(pixels, old pixels, color, i => @paints_before(u, v, i))  // Done so far
     decreases max_term - pen.u_slope - pen.v_slope
@@ -104,6 +116,8 @@ inline fn Quarter.walk(self, edit pixels: [Color], first: Spot, color: Color) {
     proof walk_advances(self, pen, u, v)
     proof pen_steps(self, pen, u, v)
     @paint(edit pixels, pen, color)
+
+    // u grows too unless (u + 1/2, v - 1), between the two candidates, is outside the curve.
     further = @moved_u(pen)
     pen = @moved_v(if pen.error + pen.v_slope <= aa { further } else { pen })
 

@@ -44,18 +44,12 @@ inline fn Ellipse.encloses(self, rect: Rect) -> Bool {
     if result and rect.holds(x, y) { @fills(x, y) }
   } by {
     solid_is_not_past(self, x, y)
-    reach_spreads(
-      self,
-      unsigned(x - @x),
-      unsigned(y - @y),
-      max(@x - rect.left, rect.right - 1 - @x),
-      max(@y - rect.top, rect.bottom - 1 - @y),
-    )
+    spec far = @distances_to(rect).farthest()
+    reach_spreads(self, unsigned(x - @x), unsigned(y - @y), far.0, far.1)
   }
 
   (a, b) = (@x_radius, @y_radius)
-  u = max(@x - rect.left, rect.right - 1 - @x)
-  v = max(@y - rect.top, rect.bottom - 1 - @y)
+  (u, v) = @distances_to(rect).farthest()
   u <= a and v <= b and (a == 0 or b == 0 or not Arc { a, b }.is_past(u, v))
 }
 
