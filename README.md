@@ -64,10 +64,10 @@ Other libraries break ties and round thin ellipses in other ways, so their pixel
 These hold for every shape and patch that's accepted.
 - A draw paints exactly those of the whole shape's pixels that are in the patch, and leaves the rest of the buffer as it was, padding included. So a patch matches a full redraw. `fill` paints exactly the patch.
 - When a needle moves, you can clear just the union of its old and new bounds and draw the scene into that, as in the example. The whole buffer ends up as a full redraw would leave it. The needle can be any number of shapes of any kind, with any number under it and over it. Your program has to start from a full redraw, clear to the same color, and draw every shape in the same order each time, as laws/needle.stet does.
-- A plain line has both of its ends, and is the same from either. It has no gaps: each of its pixels is joined to both ends by pixels that touch at a side or a corner.
+- A plain line has both of its ends, and is the same from either. It has no breaks: each of its pixels is joined to both ends by pixels that touch at a side or a corner.
 - A dashed line has both of its ends, the plain line's bounds, and no pixel that the plain line lacks. Its lengths are counted in the line's own pixels, at any slant.
-- An ellipse has its four tips, and no gaps: each of its pixels is joined to the tips of its quarter by pixels that touch. Paint can't leak out, since every path along rows and columns from the centre to beyond its bounds meets the outline. Whole radii never give a tie.
-- A solid ellipse has all of its outline. A triangle has every line between two of its corners, so it reaches its tip without a gap, and it's the same in any order of its corners.
+- An ellipse has its four tips, and no breaks: each of its pixels is joined to the tips of its quarter by pixels that touch. Paint can't leak out, since every path along rows and columns from the centre to beyond its bounds meets the outline. Whole radii never give a tie.
+- A solid ellipse has all of its outline. A triangle has every line between two of its corners, so it reaches its tip without a break, and it's the same in any order of its corners.
 - A sector sweeps clockwise, with its first direction and without its second, whether that's less than half a turn, exactly half or more. One with no sweep has no pixels.
 - Pieces fit, with no pixel missed and none shared. A ring and its hole make exactly the solid ellipse. Two or more sectors that follow one another once round make exactly the shape that they were cut from.
 - `bounds()` is the smallest rectangle that holds every pixel of a plain or dashed line, an ellipse, a solid ellipse or a triangle. For a ring or a sector, it holds every pixel and is no larger than the outer ellipse's. `a.union(b)` is the smallest rectangle that holds both a and b. `buffer_size()` ends at the frame's last pixel, and is 0 for an empty frame.

@@ -6,7 +6,7 @@ import ./patchdraw {
   max_dash_length, max_radius, max_stride,
 }
 
-part laws/needle, laws/pieces, lemmas/gaps, lemmas/pieces, lemmas/ties
+part laws/needle, laws/pieces, lemmas/breaks, lemmas/pieces, lemmas/ties
 
 pub type Shape =
   | line(Line)
@@ -53,7 +53,7 @@ pub proof fn a_line_has_both_ends(line: Line) {
 }
 
 // Each of a line's pixels is joined to both ends, and so the ends are joined to each other.
-pub proof fn a_line_has_no_gaps(line: Line, x: Int, y: Int) {
+pub proof fn a_line_has_no_breaks(line: Line, x: Int, y: Int) {
   require line.lights(x, y)
   claim Shape.line(line).joins(x, y, line.x0, line.y0)
   claim Shape.line(line).joins(x, y, line.x1, line.y1)
@@ -111,7 +111,7 @@ pub proof fn whole_radii_give_no_tie(a: Int, b: Int, u: Int, v: Int) {
 
 // Each of an ellipse's pixels is joined to the tips at both ends of its quarter. A tip is in two
 // quarters, so they make one ring.
-pub proof fn an_ellipse_has_no_gaps(ellipse: Ellipse, x: Int, y: Int, x_side: Int, y_side: Int) {
+pub proof fn an_ellipse_has_no_breaks(ellipse: Ellipse, x: Int, y: Int, x_side: Int, y_side: Int) {
   require x_side == -1 or x_side == 1, y_side == -1 or y_side == 1
   require ellipse.lights(x, y), x_side * x >= x_side * ellipse.x, y_side * y >= y_side * ellipse.y
 
@@ -144,7 +144,7 @@ pub proof fn a_solid_ellipse_has_its_outline(ellipse: Ellipse, x: Int, y: Int) {
   claim if ellipse.lights(x, y) { ellipse.fills(x, y) }
 }
 
-// A line has no gaps, so the thinnest needle reaches its tip.
+// A line has no breaks, so the thinnest needle reaches its tip.
 pub proof fn a_triangle_has_its_sides(triangle: Triangle, side: Line, x: Int, y: Int) {
   require is_corner(triangle, side.x0, side.y0), is_corner(triangle, side.x1, side.y1)
   claim if side.lights(x, y) { triangle.is_on_side(x, y) and triangle.lights(x, y) }

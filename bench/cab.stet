@@ -1,5 +1,7 @@
-// Times a cab display's redraws, as TICKET.md describes them. The times go to standard error, and
-// a checksum of what was drawn to standard output, so that `stet profile` can compare two builds.
+// Times a cab display of twelve gauges, each with 256 lines and outlines: a million small patches
+// of them, a thousand whole screens, and a million tiles of a zoomed view, with one shape of any
+// size across each. The times go to standard error, and a checksum of what was drawn to standard
+// output, so that `stet profile` can compare two builds.
 import patchdraw { Color, Ellipse, Line, Patch, Rect, max_coordinate, max_radius }
 import random
 

@@ -7,6 +7,11 @@ const cache_line = 16
 // A tile with no more pixels than this is probably in the cache already.
 const small_tile = 16_384
 
+// A fill prefetches far enough ahead for memory to answer before it gets there. A row with more
+// pixels than `wide_row` takes long enough by itself, and narrower ones need a lead of several.
+const wide_row = 256
+const narrow_rows_ahead = 4
+
 // Paints the whole patch, as to clear it before a redraw.
 pub simd fn Patch.fill(self, edit pixels: [Color], color: Color) {
   require pixels.size >= @buffer_size()
@@ -34,7 +39,7 @@ inline fn fill_rows(edit rows: [Color], width: Int, stride: Int, color: Color) {
 
   // A screen is larger than the cache, and the processor doesn't fetch a patch's next rows by
   // itself, since each is in another page.
-  lead = stride * if width > 256 { 1 } else { 4 }
+  lead = stride * if width > wide_row { 1 } else { narrow_rows_ahead }
   last = rows.size - width
   var start = 0
   while start <= last {
@@ -57,7 +62,7 @@ inline fn fill_rows(edit rows: [Color], width: Int, stride: Int, color: Color) {
 // stores overlap the ones before, so that no pixels are left to do one at a time.
 inline fn fill_run(edit run: [Color], ahead: Int?, color: Color) {
   require run.size >= block
-  proved require if ahead is some(offset) { 0 <= offset <= 4 * max_stride }
+  proved require if ahead is some(offset) { 0 <= offset <= narrow_rows_ahead * max_stride }
   claim is_painted(run, old run, color, _ => true)
 
   var x = 0

@@ -163,9 +163,13 @@ inline fn Line.is_steep(self) -> Bool {
   height > width
 }
 
+// A level line with at least this many steps is filled, a vector at a time. A shorter one is
+// walked, since a fill takes a call and more to set up.
+const long_row = 16
+
 // Says whether the line is level, and long enough to be quicker to fill. It's a single test, since
 // a processor can't guess which short strokes are level.
 inline fn Line.is_long_row(self) -> Bool {
   (width, height) = @extent()
-  max(cache_line - width, height) <= 0
+  max(long_row - width, height) <= 0
 }

@@ -118,7 +118,7 @@ inline fn Patch.fill_sector_row(
   claim is_painted(pixels, old pixels, color, i => sector.paints(self, i) and @y_at(i) == y)
 
   span = sector.outer.row(y)
-  gap = if sector.hole is some(hole) { hole.row(y) } else { no_columns }
+  hole_span = if sector.hole is some(hole) { hole.row(y) } else { no_columns }
 
   from = sector.outer.x + sector.from.cut(y - sector.outer.y)
   to = sector.outer.x + sector.to.cut(y - sector.outer.y)
@@ -127,9 +127,9 @@ inline fn Patch.fill_sector_row(
 
   // The sweep is what's between the two cuts, unless it goes on past the end of the turn.
   if sector.to.is_before(sector.from) {
-    @fill_around(edit pixels, y, span.before(left), gap, color)
-    @fill_around(edit pixels, y, span.from(right), gap, color)
+    @fill_around(edit pixels, y, span.before(left), hole_span, color)
+    @fill_around(edit pixels, y, span.from(right), hole_span, color)
   } else {
-    @fill_around(edit pixels, y, span.from(left).before(right), gap, color)
+    @fill_around(edit pixels, y, span.from(left).before(right), hole_span, color)
   }
 }

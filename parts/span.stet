@@ -29,20 +29,20 @@ inline fn Patch.fill_span(self, edit pixels: [Color], y: Int, span: Span, color:
   for edit pixel in run { pixel = color }
 }
 
-// Paints a span as `fill_span` does, but leaves out the columns of a gap.
+// Paints a span as `fill_span` does, but leaves out the columns of a ring's hole.
 inline fn Patch.fill_around(
   self,
   edit pixels: [Color],
   y: Int,
   span: Span,
-  gap: Span,
+  hole: Span,
   color: Color,
 ) {
   proved require pixels.size >= @end_index(), @area.top <= y < @area.bottom
   claim is_painted(pixels, old pixels, color, i => {
-    @covers_in_row(y, i) and span.holds(@x_at(i)) and not gap.holds(@x_at(i))
+    @covers_in_row(y, i) and span.holds(@x_at(i)) and not hole.holds(@x_at(i))
   })
 
-  @fill_span(edit pixels, y, span.before(gap.start), color)
-  @fill_span(edit pixels, y, span.from(gap.end), color)
+  @fill_span(edit pixels, y, span.before(hole.start), color)
+  @fill_span(edit pixels, y, span.from(hole.end), color)
 }

@@ -1,4 +1,4 @@
-// Why the rules for choosing pixels leave no gaps. None of this depends on how they're drawn.
+// Why the rules for choosing pixels leave no breaks. None of this depends on how they're drawn.
 part of proved
 
 // Says whether the shape has a neighbour of (x, y) that's nearer to the goal, or that is the goal.
