@@ -11,8 +11,10 @@ part parts/rect, parts/patch, parts/fill, parts/view
 part parts/line, parts/slope, parts/dashed
 part parts/ellipse, parts/arc, parts/column, parts/entry, parts/quarter
 part parts/span, parts/solid, parts/ring, parts/direction, parts/sector, parts/triangle
-part lemmas/layout, lemmas/slope, lemmas/dashed, lemmas/arc, lemmas/quarter
-part lemmas/solid, lemmas/sweep, lemmas/triangle
+
+// These are only steps in the proofs of the parts above.
+part lemmas/parts/layout, lemmas/parts/slope, lemmas/parts/dashed, lemmas/parts/triangle
+part lemmas/parts/arc, lemmas/parts/quarter, lemmas/parts/solid, lemmas/parts/sweep
 
 // A line's error term multiplies its width by its height. At this limit that's 4 * 10^18, which
 // fits in an Int.

@@ -44,7 +44,8 @@ pub spec fn Ring.paints(self, patch: Patch, index: Int) -> Bool {
   patch.covers(index) and @lights(patch.x_at(index), patch.y_at(index))
 }
 
-// Rounding never takes a pixel of the hole outside the outer ellipse.
+// Rounding never takes a pixel of the hole outside the outer ellipse. This law is here, and not in
+// laws/pieces.stet, which uses it, because its proof needs lemmas that are private to the package.
 pub proof fn a_hole_is_inside_its_ring(ring: Ring, x: Int, y: Int) {
   claim if ring.hole.fills(x, y) { ring.outer.fills(x, y) }
 

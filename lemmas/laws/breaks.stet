@@ -1,4 +1,5 @@
-// Why the rules for choosing pixels leave no breaks. None of this depends on how they're drawn.
+// Why the rules for choosing pixels leave no break in a line or an outline, and so no way out of an
+// ellipse. None of this depends on how they're drawn.
 part of proved
 
 // Says whether the shape has a neighbour of (x, y) that's nearer to the goal, or that is the goal.
@@ -25,15 +26,6 @@ spec fn is_end(line: Line, x: Int, y: Int) -> Bool {
   (x == line.x0 and y == line.y0) or (x == line.x1 and y == line.y1)
 }
 
-// A line has the pixels of any line whose ends are both among its own.
-proof fn ends_decide_line(line: Line, other: Line, x: Int, y: Int) {
-  claim if is_end(line, other.x0, other.y0)
-      and is_end(line, other.x1, other.y1)
-      and other.lights(x, y) {
-    line.lights(x, y)
-  }
-}
-
 proof fn line_goes_on(line: Line, x: Int, y: Int, end_x: Int, end_y: Int) {
   require line.lights(x, y), is_end(line, end_x, end_y)
   claim Shape.line(line).goes_on(x, y, end_x, end_y)
@@ -54,30 +46,6 @@ proof fn nearest_goes_on(u: Int, v: Int, run: Int, rise: Int, end_u: Int, end_v:
   claim if u == end_u { v == end_v }
   claim is_nearest(toward(u, end_u), v, run, rise)
     or is_nearest(toward(u, end_u), toward(v, end_v), run, rise)
-}
-
-// So it crosses no more rows than columns between any two of its pixels.
-proof fn nearest_rises_slowly(u: Int, v: Int, p: Int, q: Int, run: Int, rise: Int) {
-  spec has_both = is_nearest(u, v, run, rise) and is_nearest(p, q, run, rise)
-  claim if has_both and distance(0, rise) <= distance(0, run) { distance(v, q) <= distance(u, p) }
-
-  spec (width, height) = (distance(0, run), distance(0, rise))
-  if not has_both or height > width { return }
-
-  // Rounding two pixels adds less than one row to what the true line rises between them.
-  prove (distance(v, q) - 1) * width < distance(u, p) * height
-}
-
-proof fn line_rises_slowly(line: Line, x: Int, y: Int, other_x: Int, other_y: Int) {
-  require line.lights(x, y), line.lights(other_x, other_y)
-
-  spec (run, rise) = (line.x1 - line.x0, line.y1 - line.y0)
-  spec (across, down) = (distance(x, other_x), distance(y, other_y))
-  claim if distance(0, rise) > distance(0, run) { across <= down } else { down <= across }
-
-  spec (u, v, p, q) = (x - line.x0, y - line.y0, other_x - line.x0, other_y - line.y0)
-  nearest_rises_slowly(u, v, p, q, run, rise)
-  nearest_rises_slowly(v, u, q, p, rise, run)
 }
 
 proof fn ellipse_joins_tip(ellipse: Ellipse, x: Int, y: Int, tip_x: Int, tip_y: Int) {
