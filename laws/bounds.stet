@@ -2,29 +2,36 @@
 part of proved
 
 // Bounds that were too large would give the right pixels, and make every patch slower to redraw.
-// Each edge of these touches one of the shape's ends or tips.
-pub proof fn bounds_are_tight(line: Line, ellipse: Ellipse, rect: Rect) {
-  claim if rect.holds(line.x0, line.y0) and rect.holds(line.x1, line.y1) {
-    is_within(line.bounds(), rect)
-  }
+// These are within any rectangle that holds the shape's ends.
+pub proof fn bounds_are_tight(shape: Shape, rect: Rect) {
+  claim if shape.has_ends_in(rect) { is_within(shape.bounds(), rect) }
+}
 
-  spec (x, y, a, b) = (ellipse.x, ellipse.y, ellipse.x_radius, ellipse.y_radius)
-  spec holds_sides = rect.holds(x - a, y) and rect.holds(x + a, y)
-  claim if holds_sides and rect.holds(x, y - b) and rect.holds(x, y + b) {
-    is_within(ellipse.bounds(), rect)
+// A ring's or a sector's ends are its outer ellipse's tips, even if it doesn't paint them.
+pub spec fn Shape.has_ends_in(self, rect: Rect) -> Bool {
+  match self {
+    :line(line) => holds_ends(rect, line)
+    :dashed_line(dashed) => holds_ends(rect, dashed.line)
+    :ellipse(ellipse) | :solid_ellipse(ellipse) => holds_tips(rect, ellipse)
+    :ring(ring) => holds_tips(rect, ring.outer)
+    :sector(sector) => holds_tips(rect, sector.outer)
+    :triangle(triangle) => holds_corners(rect, triangle)
   }
 }
 
-pub proof fn solid_bounds_are_not_too_large(
-  triangle: Triangle,
-  ring: Ring,
-  sector: Sector,
-  rect: Rect,
-) {
-  spec holds_two = rect.holds(triangle.x0, triangle.y0) and rect.holds(triangle.x1, triangle.y1)
-  claim if holds_two and rect.holds(triangle.x2, triangle.y2) { is_within(triangle.bounds(), rect) }
-  claim is_within(ring.bounds(), ring.outer.bounds())
-  claim is_within(sector.bounds(), sector.outer.bounds())
+pub spec fn holds_ends(rect: Rect, line: Line) -> Bool {
+  rect.holds(line.x0, line.y0) and rect.holds(line.x1, line.y1)
+}
+
+pub spec fn holds_tips(rect: Rect, ellipse: Ellipse) -> Bool {
+  (x, y, a, b) = (ellipse.x, ellipse.y, ellipse.x_radius, ellipse.y_radius)
+  rect.holds(x - a, y) and rect.holds(x + a, y) and rect.holds(x, y - b) and rect.holds(x, y + b)
+}
+
+pub spec fn holds_corners(rect: Rect, triangle: Triangle) -> Bool {
+  rect.holds(triangle.x0, triangle.y0)
+    and rect.holds(triangle.x1, triangle.y1)
+    and rect.holds(triangle.x2, triangle.y2)
 }
 
 pub proof fn a_union_is_tight(first: Rect, second: Rect, rect: Rect) {

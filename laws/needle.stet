@@ -2,9 +2,6 @@
 // These functions make the calls that README.md tells a caller to make.
 part of proved
 
-// Shapes and their colors, in the order that they're drawn.
-pub type Layer = List<(Shape, Color)>
-
 // Everything that stays still. The needle is drawn between the two layers.
 pub data Scene { background: Color, below: Layer, above: Layer }
 
@@ -56,56 +53,12 @@ spec fn Scene.color_at(self, needle: Layer, x: Int, y: Int) -> Color {
   color_over(color_over(color_over(@background, @below, x, y), needle, x, y), @above, x, y)
 }
 
-fn draw_layer(patch: Patch, edit pixels: [Color], layer: Layer) {
-  require pixels.size >= patch.buffer_size()
-  claim is_drawn(patch, pixels, old pixels, layer)
-
-  for (shape, color) in layer {
-    match shape {
-      :line(line) => patch.draw_line(edit pixels, line, color)
-      :dashed_line(dashed) => patch.draw_dashed_line(edit pixels, dashed, color)
-      :ellipse(ellipse) => patch.draw_ellipse(edit pixels, ellipse, color)
-      :solid_ellipse(ellipse) => patch.draw_solid_ellipse(edit pixels, ellipse, color)
-      :ring(ring) => patch.draw_ring(edit pixels, ring, color)
-      :sector(sector) => patch.draw_sector(edit pixels, sector, color)
-      :triangle(triangle) => patch.draw_triangle(edit pixels, triangle, color)
-    }
-  }
-}
-
-spec fn is_drawn(patch: Patch, pixels: [Color], before: [Color], layer: [(Shape, Color)]) -> Bool {
-  pixels.size == before.size and every i in 0..pixels.size {
-    pixels[i]
-      == if patch.covers(i) {
-        color_over(before[i], layer, patch.x_at(i), patch.y_at(i))
-      } else {
-        before[i]
-      }
-  }
-}
-
-// Returns the color of the last shape that has a pixel, or else the color that's underneath.
-spec fn color_over(under: Color, layer: [(Shape, Color)], x: Int, y: Int) -> Color {
-  (shape, color) = layer.last() else return under
-  if shape.lights(x, y) { color } else { color_over(under, layer[..layer.size - 1], x, y) }
-}
-
 fn bounds_of(layer: Layer) -> Rect {
   claim every under: Color, x: Int, y: Int {
     result.holds(x, y) or color_over(under, layer, x, y) == under
   }
 
   var bounds = Rect(0, 0, 0, 0)
-  for (shape, _) in layer {
-    bounds = bounds.union(match shape {
-      :line(line) => line.bounds()
-      :dashed_line(dashed) => dashed.bounds()
-      :ellipse(ellipse) | :solid_ellipse(ellipse) => ellipse.bounds()
-      :ring(ring) => ring.bounds()
-      :sector(sector) => sector.bounds()
-      :triangle(triangle) => triangle.bounds()
-    })
-  }
-
+  for (shape, _) in layer { bounds = bounds.union(shape.bounds()) }
   bounds
 }

@@ -1,5 +1,8 @@
-// The package's first rule: a patch matches a full redraw.
+// The package's first rule: a patch matches a full redraw, for any number of shapes of any kind.
 part of proved
+
+// Shapes and their colors, in the order that they're drawn.
+pub type Layer = List<(Shape, Color)>
 
 // Inside its rectangle a patch gets what a full redraw gives, and outside it nothing changes.
 pub fn redraw_both_ways(
@@ -7,9 +10,7 @@ pub fn redraw_both_ways(
   rect: Rect,
   edit full: [Color],
   edit patched: [Color],
-  line: Line,
-  ellipse: Ellipse,
-  colors: (Color, Color),
+  layer: Layer,
 ) {
   require full.size >= screen.buffer_size(), full == patched
   claim every i in 0..patched.size {
@@ -17,18 +18,42 @@ pub fn redraw_both_ways(
       == if rect.holds(screen.x_at(i), screen.y_at(i)) { full[i] } else { (old patched)[i] }
   }
 
-  claim every i in 0..full.size {
-    if ellipse.paints(screen, i) {
-      full[i] == colors.1
-    } else {
-      full[i] == if line.paints(screen, i) { colors.0 } else { (old full)[i] }
+  claim is_drawn(screen, full, old full, layer)
+
+  draw_layer(screen, edit full, layer)
+  draw_layer(screen.clip(rect), edit patched, layer)
+}
+
+fn draw_layer(patch: Patch, edit pixels: [Color], layer: Layer) {
+  require pixels.size >= patch.buffer_size()
+  claim is_drawn(patch, pixels, old pixels, layer)
+
+  for (shape, color) in layer {
+    match shape {
+      :line(line) => patch.draw_line(edit pixels, line, color)
+      :dashed_line(dashed) => patch.draw_dashed_line(edit pixels, dashed, color)
+      :ellipse(ellipse) => patch.draw_ellipse(edit pixels, ellipse, color)
+      :solid_ellipse(ellipse) => patch.draw_solid_ellipse(edit pixels, ellipse, color)
+      :ring(ring) => patch.draw_ring(edit pixels, ring, color)
+      :sector(sector) => patch.draw_sector(edit pixels, sector, color)
+      :triangle(triangle) => patch.draw_triangle(edit pixels, triangle, color)
     }
   }
+}
 
-  screen.draw_line(edit full, line, colors.0)
-  screen.draw_ellipse(edit full, ellipse, colors.1)
+spec fn is_drawn(patch: Patch, pixels: [Color], before: [Color], layer: [(Shape, Color)]) -> Bool {
+  pixels.size == before.size and every i in 0..pixels.size {
+    pixels[i]
+      == if patch.covers(i) {
+        color_over(before[i], layer, patch.x_at(i), patch.y_at(i))
+      } else {
+        before[i]
+      }
+  }
+}
 
-  patch = screen.clip(rect)
-  patch.draw_line(edit patched, line, colors.0)
-  patch.draw_ellipse(edit patched, ellipse, colors.1)
+// Returns the color of the last shape that has a pixel, or else the color that's underneath.
+spec fn color_over(under: Color, layer: [(Shape, Color)], x: Int, y: Int) -> Color {
+  (shape, color) = layer.last() else return under
+  if shape.lights(x, y) { color } else { color_over(under, layer[..layer.size - 1], x, y) }
 }

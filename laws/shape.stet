@@ -1,6 +1,8 @@
 // Any one of the package's shapes, and the words that the laws use for them.
 part of proved
 
+// The tests and the demo have types like this one. The laws have their own because they go wherever
+// the package does, and those don't.
 pub type Shape =
   | line(Line)
   | dashed_line(DashedLine)
@@ -19,6 +21,17 @@ pub spec fn Shape.lights(self, x: Int, y: Int) -> Bool {
     :ring(ring) => ring.lights(x, y)
     :sector(sector) => sector.lights(x, y)
     :triangle(triangle) => triangle.lights(x, y)
+  }
+}
+
+fn Shape.bounds(self) -> Rect {
+  match self {
+    :line(line) => line.bounds()
+    :dashed_line(dashed) => dashed.bounds()
+    :ellipse(ellipse) | :solid_ellipse(ellipse) => ellipse.bounds()
+    :ring(ring) => ring.bounds()
+    :sector(sector) => sector.bounds()
+    :triangle(triangle) => triangle.bounds()
   }
 }
 
