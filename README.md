@@ -1,45 +1,94 @@
 # patchdraw
-Draws plain and dashed lines, upright ellipses, solid ellipses, rings, sectors and triangles into any rectangular patch of your pixel buffer, with exactly the pixels that a full redraw would put there. It works out where a line or an outline enters the patch and what Bresenham's error term would be there, and steps on from that point. For a solid shape, it works out where each of the patch's rows starts and ends. So a small patch is quick however large the shape is, and patches join without a seam.
+patchdraw draws the gauges of a simulated steam locomotive, or any other picture in which only a little changes at a time. When a needle twitches, your program repaints just the small rectangle around it, which is called a patch, and leaves the rest of the screen alone.
 
-Add it to a program with `stet add PATH/TO/patchdraw cab/patchdraw`.
+A patch gets exactly the pixels that a full redraw would put there, so it joins its surroundings without a seam. It's quick to draw however large the shapes are, since the package works out where each shape enters the patch and starts from there. You own the pixel buffer, and the package only writes to it.
+
+It draws plain and dashed lines, the outlines of upright ellipses, solid ellipses, rings, sectors and triangles.
+
+## Moving a needle
+Draw the whole scene once. Then, each time that the needle moves:
+1. Take the rectangle that covers the needle's old and new bounds, and clip the screen to it.
+2. Clear that patch.
+3. Draw the whole scene into the patch, with the needle in its new place.
+
+To try it, start in the folder that holds this package's folder, which is called patchdraw here. Make a program, and add the package to it:
+
+```sh
+stet new display tool empty
+cd display
+stet add ../patchdraw cab/patchdraw
+```
+
+Replace src/main.stet with this:
 
 ```stet
 import cab/patchdraw { Color, Ellipse, Line, Patch, Rect }
 
+const black: Color = 0xff00_0000
+const white: Color = 0xffff_ffff
+
+// Clears a patch, and draws the whole gauge into it.
+fn repaint(patch: Patch, edit pixels: [Color], dial: Ellipse, needle: Line) {
+  patch.fill(edit pixels, black)
+  patch.draw_ellipse(edit pixels, dial, white)
+  patch.draw_line(edit pixels, needle, white)
+}
+
 fn main() {
   screen = Patch(Rect(0, 0, 23, 11))  // left, top, right, bottom
-  var pixels = List.filled(screen.buffer_size(), Color(0))
+  var pixels = List.filled(screen.buffer_size(), black)
   dial = Ellipse(11, 5, 11, 5)  // x, y, x_radius, y_radius
   needle = Line(11, 5, 4, 3)  // x0, y0, x1, y1
-  screen.draw_ellipse(edit pixels, dial, 1)
-  screen.draw_line(edit pixels, needle, 1)
+  repaint(screen, edit pixels, dial, needle)
 
-  // The needle moves. Clear the patch that changed, and draw the whole scene into it.
-  moved = Line(11, 5, 18, 2)
-  patch = screen.clip(needle.bounds().union(moved.bounds()))
-  patch.fill(edit pixels, 0)
-  patch.draw_ellipse(edit pixels, dial, 1)
-  patch.draw_line(edit pixels, moved, 1)
+  // The needle swings to the right, and only the patch that changed is drawn again.
+  moved = Line(11, 5, 17, 3)
+  changed = needle.bounds().union(moved.bounds())
+  repaint(screen.clip(changed), edit pixels, dial, moved)
 
   for row in pixels.chunks(screen.stride) {
-    Console.print(row.map(pixel => if pixel == 1 { "#" } else { "." }).join(""))
+    Console.print(row.map(pixel => if pixel == white { "#" } else { "." }).join(""))
   }
 }
 ```
 
-Each other shape is drawn in the same way, as in `patch.draw_ring(edit pixels, rim, color)`.
+Then run it:
+
+```sh
+stet run
+```
+
+It prints the dial with the needle in its new place, and no trace of the old one:
+
+```text
+.......#########.......
+....###.........###....
+..##...............##..
+.#..............##...#.
+#............###......#
+#..........##.........#
+#.....................#
+.#...................#.
+..##...............##..
+....###.........###....
+.......#########.......
+```
+
+For a larger example, the demo animates a locomotive's three gauges in the same way, and saves the last frame as cab.bmp. Run this in the package's own folder:
+
+    stet build demo/main.stet -o tmp/cab && tmp/cab
+
+## The shapes
+Every shape has `bounds()`, and is drawn by a call such as `patch.draw_ring(edit pixels, ring, color)`.
 
 | To make it | To draw it |
 |-|-|
+| `Line(x0, y0, x1, y1)` | `draw_line` |
 | `DashedLine(line, dash, gap)` | `draw_dashed_line` |
-| `Ellipse(x, y, x_radius, y_radius)` | `draw_solid_ellipse` |
+| `Ellipse(x, y, x_radius, y_radius)` | `draw_ellipse` for its outline, or `draw_solid_ellipse` |
 | `Ring(ellipse, hole_x_radius, hole_y_radius)`, whose `outer` and `hole` are ellipses | `draw_ring` |
 | `Sector.of_ellipse(ellipse, from, to)` or `Sector.of_ring(ring, from, to)`, where a direction is `(across, down)` | `draw_sector` |
 | `Triangle(x0, y0, x1, y1, x2, y2)` | `draw_triangle` |
-
-The demo animates a steam locomotive's three gauges in that way, and saves the last frame as cab.bmp:
-
-    stet build demo/main.stet -o tmp/cab && tmp/cab
 
 ## Buffers and limits
 - A pixel is a u32, with its channels in any order, and drawing overwrites it. Rows run from the top down. A `Rect` leaves out its right and bottom edges.
@@ -61,14 +110,14 @@ The bounds of a ring or a sector are always its outer ellipse's.
 Other libraries break ties and round thin ellipses in other ways, so their pixels can differ.
 
 ## What's proved
-These hold for every shape and patch that's accepted.
-- A draw paints exactly those of the whole shape's pixels that are in the patch, and leaves the rest of the buffer as it was, padding included. So a patch matches a full redraw. `fill` paints exactly the patch.
+Stet's prover shows that these hold for every shape and patch that's accepted. The claims are on the functions in parts/, and in laws/, which has a file for each subject. `stet prove` checks them.
+- A draw paints exactly those of the whole shape's pixels that are in the patch, and leaves the rest of the buffer as it was, padding included. So a patch matches a full redraw, with any number of shapes of any kind. `fill` paints exactly the patch.
 - When a needle moves, you can clear just the union of its old and new bounds and draw the scene into that, as in the example. The whole buffer ends up as a full redraw would leave it. The needle can be any number of shapes of any kind, with any number under it and over it. Your program has to start from a full redraw, clear to the same color, and draw every shape in the same order each time, as laws/needle.stet does.
 - A plain line has both of its ends, and is the same from either. It has no breaks: each of its pixels is joined to both ends by pixels that touch at a side or a corner.
 - A dashed line has both of its ends, the plain line's bounds, and no pixel that the plain line lacks. Its lengths are counted in the line's own pixels, at any slant.
 - An ellipse has its four tips, and no breaks: each of its pixels is joined to the tips of its quarter by pixels that touch. Paint can't leak out, since every path along rows and columns from the centre to beyond its bounds meets the outline. Whole radii never give a tie.
 - A solid ellipse has all of its outline. A triangle has every line between two of its corners, so it reaches its tip without a break, and it's the same in any order of its corners.
-- A sector sweeps clockwise, with its first direction and without its second, whether that's less than half a turn, exactly half or more. One with no sweep has no pixels.
+- A sector sweeps clockwise, with its first direction and without its second, whether that's no turn at all, less than half a turn, exactly half or more.
 - Pieces fit, with no pixel missed and none shared. A ring and its hole make exactly the solid ellipse. Two or more sectors that follow one another once round make exactly the shape that they were cut from.
 - `bounds()` is the smallest rectangle that holds every pixel of a plain or dashed line, an ellipse, a solid ellipse or a triangle. For a ring or a sector, it holds every pixel and is no larger than the outer ellipse's. `a.union(b)` is the smallest rectangle that holds both a and b. `buffer_size()` ends at the frame's last pixel, and is 0 for an empty frame.
 - No pixel depends on how a float rounds. Floats only make a first guess, which whole numbers confirm or correct.
@@ -78,9 +127,10 @@ These hold for every shape and patch that's accepted.
 - Each step along a plain line, a single dash or an outline paints a new pixel of the patch.
 
 ## What's only tested, or checked at run time
+`stet test --scripts` runs the tests.
 - **Speed is only tested.** No proof limits the work of finding where a shape enters the patch, of going from one dash to the next, or of drawing a solid shape. tests/work.tests counts a draw's work, and allows a fixed amount plus a little for each pixel that's painted, with nothing for a dashed line's gaps. A solid shape also gets a little for each row that the patch shares with its bounds, unless the patch is wholly in a ring's hole. It tries round, thin and flattened shapes up to the largest, in tiles and in large patches that they miss, and large shapes that are drawn whole. test/million.stet times such draws in built code, against looser limits.
 - **The buffer's size and `index_of`'s pixel are checked on every call,** and the proofs are about calls that pass. Tests show that a short buffer panics at the call, whether the shape hits the patch or misses it.
-- **The demo is only tested,** including its own code for keeping and repainting a scene. So is the wording of an `OutOfRange`.
+- **The demo is only tested,** including its own code for keeping and repainting a scene. So are the example above and the wording of an `OutOfRange`.
 
 The tests also compare patches with plain versions that draw the whole shape, on a real gauge and up to the largest sizes.
 
