@@ -29,6 +29,6 @@ pub proof fn corners_can_come_in_any_order(triangle: Triangle, other: Triangle, 
     // The reason is the same for each side.
     a_triangle_has_its_sides(other, triangle.sides().0, column, y)
     a_triangle_has_its_sides(other, triangle.sides().1, column, y)
-    a_triangle_has_its_sides(other, triangle.sides().2, column, y)
+    a_triangle_has_its_sides(other, triangle.sides().2, column, y)  // Kept for the reader
   }
 }

@@ -134,7 +134,7 @@ inline fn Line.row(self, y: Coordinate) -> Span {
 // Returns the axes on which the line starts at (0, 0) and u is the longer, and the line as it's
 // seen on them. That way, one piece of code serves for all eight octants.
 inline fn Line.as_slope(self) -> (View, Slope) {
-  claim @is_slope(result.0, result.1)
+  claim every x: Int, y: Int { @agrees_with(result.0, result.1, x, y) }
 
   (width, height) = @extent()
   view = @view()

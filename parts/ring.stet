@@ -1,7 +1,7 @@
 part of patchdraw
 
 // A solid ellipse without the pixels of a second one, its hole. The smallest hole removes one
-// pixel, and the largest leaves nothing. A thin ring may be in pieces.
+// pixel, and the largest leaves nothing. A thin ring may have breaks.
 pub type Ring { pub readonly outer: Ellipse, pub readonly hole: Ellipse }
   where hole.x == outer.x,
     hole.y == outer.y,

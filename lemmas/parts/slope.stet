@@ -21,21 +21,16 @@ spec fn Line.has_row(self, y: Int, span: Span) -> Bool {
   (span.start < span.end or span == no_columns) and every x: Int { span.holds(x) == @lights(x, y) }
 }
 
-// Says whether a slope, as seen in a view, has exactly the line's pixels.
-spec fn Line.is_slope(self, view: View, slope: Slope) -> Bool {
-  every x: Int, y: Int {
-    @lights(x, y)
-      == (0 <= view.u_of(x, y) <= @length() and slope.lights(view.u_of(x, y), view.v_of(x, y)))
-  }
+// Says whether a slope, as seen in a view, has a pixel just when the line does.
+spec fn Line.agrees_with(self, view: View, slope: Slope, x: Int, y: Int) -> Bool {
+  (u, v) = (view.u_of(x, y), view.v_of(x, y))
+  @lights(x, y) == (0 <= u <= @length() and slope.lights(u, v))
 }
 
 proof fn slope_is_line(line: Line, view: View, slope: Slope) {
   require view == line.view()
   require slope == Slope.of(view, line.length(), min(line.extent().0, line.extent().1))
-  claim every x: Int, y: Int {
-    line.lights(x, y)
-      == (0 <= view.u_of(x, y) <= line.length() and slope.lights(view.u_of(x, y), view.v_of(x, y)))
-  } by {
+  claim every x: Int, y: Int { line.agrees_with(view, slope, x, y) } by {
     slope_is_nearest(
       slope,
       view.u_of(x, y),
